@@ -1,0 +1,21 @@
+// The words that the rest of the page is written in.
+
+// Every solid has an amber face and a blue one. A reading says which of the two is nearer.
+pub type Reading = amber | blue
+
+pub fn Reading.other(self) -> Reading {
+  if self == :amber { :blue } else { :amber }
+}
+
+pub const full_strength = 100
+
+// How much perspective and shading there is, as a percentage of the most that the page adds.
+pub type Strength = Int where 0 <= it <= full_strength
+
+// A strength with a direction. A negative hint is toward amber, and a positive one toward blue.
+pub type Hint = Int where -full_strength <= it <= full_strength
+
+// The reading that a hint supports. Either would do for 0, where both give the same drawing.
+pub fn hinted_reading(hint: Hint) -> Reading {
+  if hint > 0 { :blue } else { :amber }
+}
