@@ -1,7 +1,9 @@
 // The words that the rest of the page is written in.
+import json { Json }
 
 // Every solid has an amber face and a blue one. A reading says which of the two is nearer.
 pub type Reading = amber | blue
+pub Reading is Json
 
 pub fn Reading.other(self) -> Reading {
   if self == :amber { :blue } else { :amber }

@@ -1,0 +1,75 @@
+// A trial is eight seconds of looking at one setting of the hint.
+import json { Json }
+import ./reading { Hint, Reading }
+
+pub const trial_ms = 8000
+
+pub type SpanLength = Int where 1 <= it <= trial_ms
+
+// A stretch of time in which the viewer's answer didn't change. `seen` is none if it was undecided.
+pub data Span { seen: Reading?, ms: SpanLength }
+
+pub data Trial { hint: Hint, spans: List<Span> } where length(spans) == trial_ms
+pub Trial is Json
+
+pub fn length(spans: [Span]) -> Int { spans.sum(span => Int(span.ms)) }
+
+pub fn time_seen(spans: [Span], seen: Reading?) -> Int {
+  spans.sum(span => if span.seen == seen { Int(span.ms) } else { 0 })
+}
+
+// Milliseconds, by what they count toward.
+pub data Tally { amber: Int, blue: Int, undecided: Int }
+
+pub fn Tally.time(self, reading: Reading) -> Int {
+  if reading == :amber { @amber } else { @blue }
+}
+
+pub fn tally(trials: [Trial]) -> Tally {
+  // Every millisecond counts toward exactly one of the three.
+  claim result.amber + result.blue + result.undecided == trials.size * trial_ms
+
+  proof trials_add_up(trials)
+  Tally {
+    amber: total_seen(trials, :amber),
+    blue: total_seen(trials, :blue),
+    undecided: total_seen(trials, none),
+  }
+}
+
+pub fn total_seen(trials: [Trial], seen: Reading?) -> Int {
+  trials.sum(trial => time_seen(trial.spans, seen))
+}
+
+// When the viewer went from one reading to the other, in milliseconds from the first span's start.
+// Being undecided and then going back to the same reading isn't a flip.
+pub fn flip_times(spans: [Span]) -> List<Int> {
+  var times = List<Int>(), start = 0
+  var last: Reading? = none
+  for span in spans {
+    if span.seen is some(reading) {
+      if last == reading.other() { times.push(start) }
+      last = reading
+    }
+
+    start += span.ms
+  }
+
+  times
+}
+
+proof fn trials_add_up(trials: [Trial]) {
+  claim total_seen(trials, :amber) + total_seen(trials, :blue) + total_seen(trials, none)
+    == trials.size * trial_ms
+
+  if trials.size > 0 {
+    spans_add_up(trials[0].spans)
+    trials_add_up(trials[1..])
+  }
+}
+
+proof fn spans_add_up(spans: [Span]) {
+  claim time_seen(spans, :amber) + time_seen(spans, :blue) + time_seen(spans, none) == length(spans)
+
+  if spans.size > 0 { spans_add_up(spans[1..]) }
+}
