@@ -1,0 +1,38 @@
+import ./samples { held }
+
+fn balance(trials: [Trial]) -> Int? {
+  if judge(trials) is :balanced(found) { found.center } else { none }
+}
+
+test "with no answers, or only ties, neither reading is favored" {
+  expect judge([]) is :undecided
+  expect judge([held(0), held(30, amber: 4000, blue: 4000)]) is :undecided
+}
+
+test "seeing a reading often isn't the same as favoring it" {
+  expect judge([held(0, amber: 8000), held(100, amber: 4001, blue: 3999)]) is :one_sided(:amber)
+  expect judge([held(0, blue: 8000), held(-100, amber: 4000, blue: 4000)]) is :one_sided(:blue)
+}
+
+test "a favorite has to be held for a second" {
+  expect judge([held(0, amber: 8000), held(50, blue: 999)]) is :one_sided(:amber)
+  expect judge([held(0, amber: 8000), held(50, blue: 1000)]) is :balanced(_)
+}
+
+test "winning one trial isn't enough if the setting's other trials outweigh it" {
+  trials = [held(0, amber: 8000), held(100, amber: 3000, blue: 5000), held(100, amber: 8000)]
+  expect judge(trials) is :one_sided(:amber)
+}
+
+test "answers that go against the hints have no balance point" {
+  expect judge([held(-40, blue: 8000), held(40, amber: 8000)]) is :backward
+}
+
+test "a clean switch is balanced halfway, whatever order the trials came in" {
+  expect balance([held(60, blue: 8000), held(-20, amber: 8000), held(20, amber: 8000)]) == 40
+}
+
+test "the balance is nearer the setting that was nearer to even" {
+  // The odds on blue are 1 to 9 and then 3 to 1, so they're even two thirds of the way along.
+  expect balance([held(-60, amber: 7200, blue: 800), held(9, amber: 2000, blue: 6000)]) == -14
+}
