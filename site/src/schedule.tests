@@ -1,0 +1,25 @@
+import ./samples { held }
+
+fn hints_for(amber: Int, blue: Int) -> List<Int> {
+  var trials = List<Trial>()
+  for _ in 0..6 {
+    trials.push(held(next_hint(trials), amber: amber, blue: blue))
+  }
+
+  trials.map(trial => Int(trial.hint))
+}
+
+test "hints grow against a favorite that won't give way" {
+  expect hints_for(8000, 0) == [0, 25, 50, 75, 100, 100]
+  expect hints_for(0, 8000) == [0, -25, -50, -75, -100, -100]
+}
+
+test "hints swing wider and wider for a viewer who can't decide" {
+  expect hints_for(0, 0) == [0, 25, -25, 50, -50, 75]
+}
+
+test "once there's a balance, the next hint is past it, away from the last favorite" {
+  (amber, blue) = (held(0, amber: 8000), held(30, blue: 8000))
+  expect next_hint([amber, blue]) == -5
+  expect next_hint([blue, amber]) == 35
+}
