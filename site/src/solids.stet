@@ -5,12 +5,12 @@ import ./mesh { Mesh, Vector }
 // At rest, a solid's amber end points `left` degrees to the left and `down` degrees down. The
 // angles keep corners and edges from lining up by accident, which makes a drawing look flat.
 pub table Solid | title: Str     | left: F64 | down: F64 {
-  cube          | "Cube"         | 24.0      | 17.0
-  staircase     | "Staircase"    | 33.0      | 17.0
-  tent          | "Tent"         | 24.0      | 15.0
-  octahedron    | "Octahedron"   | 38.0      | 8.0
-  star          | "Star"         | 30.0      | 10.0
-  dodecahedron  | "Dodecahedron" | 24.0      | 13.0
+  cube          | "Cube"         | 26.0      | 20.0
+  staircase     | "Staircase"    | 27.0      | 24.0
+  tent          | "Tent"         | 34.0      | 20.0
+  octahedron    | "Octahedron"   | 56.0      | 26.0
+  star          | "Star"         | 27.0      | 18.0
+  dodecahedron  | "Dodecahedron" | 11.0      | 8.0
 }
 
 const meshes: List<Mesh> = Solid.all.map(build)

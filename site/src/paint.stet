@@ -1,0 +1,75 @@
+// Paints dots on a canvas. It's given no depths, so it can't add a hint of its own.
+import browser
+import math { pi }
+import ./drawing { Dot, brightest, radius }
+import ./mesh { Mesh }
+import ./reading { Reading }
+
+// This is --stage in style.css.
+const backdrop = "#0b0e14"
+
+// Perspective can push a corner a little beyond the solid's radius.
+const half_view = 1.08 * F64(radius)
+
+// Half of a wire's thickness, as a share of a dot's size.
+const wire_radius = 0.011
+
+// The three colors are equally light, so that none of them stands out as nearer.
+fn color(mark: Reading?, lightness: F64) -> Text {
+  (chroma, hue) = match mark {
+    some(:amber) => (0.18, 70)
+    some(:blue) => (0.18, 240)
+    none => (0.02, 260)
+  }
+
+  "oklch({lightness} {chroma * lightness} {hue})"
+}
+
+// Wipes a square canvas, and sets the pen to work in the dots' units.
+pub fn clear(pen: CanvasRenderingContext2D) {
+  side = F64(pen.canvas.width)
+  pen.reset_transform()
+  pen.fill_style = backdrop
+  pen.fill_rect(0, 0, side, side)
+  scale = side / 2.0 / half_view
+  pen.set_transform(scale, 0, 0, scale, side / 2.0, side / 2.0)
+}
+
+pub fn wires(pen: CanvasRenderingContext2D, shape: Mesh, dots: [Dot]) {
+  pen.save()
+
+  // A wire that covered another would be seen as nearer. This way, where two cross, they blend the
+  // same whichever is painted first.
+  pen.global_composite_operation = :lighten
+  for face in shape.faces {
+    if face.mark is none { continue }
+    outline(pen, face.corners.map(i => dots[i]))
+    pen.fill_style = color(face.mark, 0.27)
+    pen.fill()
+  }
+
+  for edge in shape.edges { wire(pen, dots[edge.from], dots[edge.to], edge.mark) }
+  pen.restore()
+}
+
+fn outline(pen: CanvasRenderingContext2D, dots: [Dot]) {
+  pen.begin_path()
+  for dot in dots { pen.line_to(dot.x, dot.y) }
+  pen.close_path()
+}
+
+// A line with round ends, which tapers and fades from one dot's size and light to the other's.
+fn wire(pen: CanvasRenderingContext2D, from: Dot, to: Dot, mark: Reading?) {
+  shading = pen.create_linear_gradient(from.x, from.y, to.x, to.y)
+  shading.add_color_stop(0, color(mark, lightness_of(from)))
+  shading.add_color_stop(1, color(mark, lightness_of(to)))
+  pen.fill_style = shading
+
+  across = F64(to.y - from.y).atan2(F64(to.x - from.x)) + pi / 2.0
+  pen.begin_path()
+  pen.arc(from.x, from.y, wire_radius * F64(from.size), across, across + pi)
+  pen.arc(to.x, to.y, wire_radius * F64(to.size), across - pi, across)
+  pen.fill()
+}
+
+fn lightness_of(dot: Dot) -> F64 { 0.7 + 0.3 * F64(dot.light) / F64(brightest) }
