@@ -1,4 +1,5 @@
-import ./picture { Picture }
+import ./picture { Cover, Picture }
+import ./reading { Reading }
 import ./solids { Solid }
 
 view Page() {
@@ -6,6 +7,14 @@ view Page() {
     <h1>"Which face is nearer?"</h1>
     for solid in Solid.all {
       <Picture solid={solid} pixels={400} aria-label={solid.title}/>
+      for reading in Reading.all {
+        <Picture
+          solid={solid}
+          cover={Cover { reading }}
+          pixels={200}
+          aria-label="{solid.title}, {reading.name}"
+        />
+      }
     }
   </main>
 }

@@ -4,6 +4,7 @@ import math { pi }
 import ./drawing { Dot, brightest, radius }
 import ./mesh { Mesh }
 import ./reading { Reading }
+import ./facets { Facet }
 
 // This is --stage in style.css.
 const backdrop = "#0b0e14"
@@ -73,3 +74,20 @@ fn wire(pen: CanvasRenderingContext2D, from: Dot, to: Dot, mark: Reading?) {
 }
 
 fn lightness_of(dot: Dot) -> F64 { 0.7 + 0.3 * F64(dot.light) / F64(brightest) }
+
+// Covers the wires with faces. Unlike `wires`, this is meant to give the reading away.
+pub fn cover(pen: CanvasRenderingContext2D, shown: [Facet], opacity: F64) {
+  pen.save()
+  pen.global_alpha = opacity
+  for facet in shown {
+    outline(pen, facet.dots)
+    pen.fill_style =
+      color(facet.mark, (if facet.mark is none { 0.2 } else { 0.3 }) + 0.4 * facet.facing)
+    pen.fill()
+    for i, dot in facet.dots {
+      wire(pen, dot, facet.dots[(i + 1) % facet.dots.size], facet.mark)
+    }
+  }
+
+  pen.restore()
+}

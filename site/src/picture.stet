@@ -1,19 +1,33 @@
 import browser
 import ./drawing { draw_with_hint }
+import ./facets
 import ./paint
-import ./reading { Hint }
+import ./reading { Hint, Reading }
 import ./solids { Solid }
 
+// Faces to lay over the wires, to show what a reading looks like.
+pub data Cover { reading: Reading, opacity: F64 = 1.0 }
+
 // A solid on a square canvas, which is painted again whenever one of these changes.
-pub view Picture(solid: Solid, hint: Hint = 0, spin: F64 = 0.0, pixels: Int = 1100, ...canvas) {
+pub view Picture(
+  solid: Solid,
+  hint: Hint = 0,
+  spin: F64 = 0.0,
+  cover: Cover? = none,
+  pixels: Int = 1100,
+  ...canvas,
+) {
   var pen: CanvasRenderingContext2D? = none
 
   task repaint {
-    restart on @pen is none, solid, hint, spin
+    restart on @pen is none, solid, hint, spin, cover
 
-    if @pen is some(pen) {
-      paint.clear(pen)
-      paint.wires(pen, solid.mesh(), draw_with_hint(solid.corners(spin: spin), hint))
+    context = @pen else return
+    corners = solid.corners(spin: spin)
+    paint.clear(context)
+    paint.wires(context, solid.mesh(), draw_with_hint(corners, hint))
+    if cover is some(Cover { reading, opacity }) {
+      paint.cover(context, facets.visible(solid.mesh(), corners, reading, hint.abs()), opacity)
     }
   }
 
