@@ -7,7 +7,7 @@ import ./mesh { Mesh, Vector }
 pub table Solid | title: Str     | left: F64 | down: F64 {
   cube          | "Cube"         | 26.0      | 20.0
   staircase     | "Staircase"    | 27.0      | 24.0
-  tent          | "Tent"         | 34.0      | 20.0
+  tent          | "Tent"         | 52.0      | 23.0
   octahedron    | "Octahedron"   | 56.0      | 26.0
   star          | "Star"         | 27.0      | 18.0
   dodecahedron  | "Dodecahedron" | 11.0      | 8.0

@@ -46,3 +46,19 @@ test "however a solid spins, amber is on the left and each reading's face is nea
 fn nearness(corners: [Corner], reading: Reading) -> Int {
   corners.sum(corner => Int(corner.nearness(reading)))
 }
+
+test "at rest, no corner lies on an edge that it doesn't belong to" (solid: Solid) {
+  points = solid.corners().map(corner => Vector { x: F64(corner.x), y: F64(corner.y), z: 0.0 })
+  for edge in solid.mesh().edges {
+    for i, point in points {
+      if i == edge.from or i == edge.to { continue }
+      expect distance_to_line(point, points[edge.from], points[edge.to]) > 500.0
+    }
+  }
+}
+
+fn distance_to_line(point: Vector, from: Vector, to: Vector) -> F64 {
+  (along, offset) = (to - from, point - from)
+  share = (along.x * offset.x + along.y * offset.y) / along.length().powi(2)
+  (offset - along * share.clamp(0.0, 1.0)).length()
+}
