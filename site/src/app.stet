@@ -1,20 +1,12 @@
-import ./picture { Cover, Picture }
-import ./reading { Reading }
-import ./solids { Solid }
+// Importing a screen gives it its address.
+import calls { CallError }
+import ./layout { Layout }
+import ./welcome
 
-view Page() {
-  <main class="dark">
-    <h1>"Which face is nearer?"</h1>
-    for solid in Solid.all {
-      <Picture solid={solid} pixels={400} aria-label={solid.title}/>
-      for reading in Reading.all {
-        <Picture
-          solid={solid}
-          cover={Cover { reading }}
-          pixels={200}
-          aria-label="{solid.title}, {reading.name}"
-        />
-      }
-    }
-  </main>
+view NotFound(error: CallError) at else in Layout {
+  <title>"Not found"</title>
+  <div class="empty">
+    <h1>{error.message}</h1>
+    <a class="button" href="/">"Back to the cube"</a>
+  </div>
 }

@@ -6,14 +6,11 @@ import ./mesh { Mesh }
 import ./reading { Reading }
 import ./facets { Facet }
 
-// This is --stage in style.css.
-const backdrop = "#0b0e14"
-
 // Perspective can push a corner a little beyond the solid's radius.
 const half_view = 1.08 * F64(radius)
 
-// Half of a wire's thickness, as a share of a dot's size.
-const wire_radius = 0.011
+// Half of a wire's thickness, as a share of a dot's size. A small picture needs bolder wires.
+fn wire_radius(pixels: Int) -> F64 { 0.007 + 3.0 / F64(pixels) }
 
 // The three colors are equally light, so that none of them stands out as nearer.
 fn color(mark: Reading?, lightness: F64) -> Text {
@@ -30,8 +27,7 @@ fn color(mark: Reading?, lightness: F64) -> Text {
 pub fn clear(pen: CanvasRenderingContext2D) {
   side = F64(pen.canvas.width)
   pen.reset_transform()
-  pen.fill_style = backdrop
-  pen.fill_rect(0, 0, side, side)
+  pen.clear_rect(0, 0, side, side)
   scale = side / 2.0 / half_view
   pen.set_transform(scale, 0, 0, scale, side / 2.0, side / 2.0)
 }
@@ -66,19 +62,18 @@ fn wire(pen: CanvasRenderingContext2D, from: Dot, to: Dot, mark: Reading?) {
   shading.add_color_stop(1, color(mark, lightness_of(to)))
   pen.fill_style = shading
 
+  thickness = wire_radius(pen.canvas.width)
   across = F64(to.y - from.y).atan2(F64(to.x - from.x)) + pi / 2.0
   pen.begin_path()
-  pen.arc(from.x, from.y, wire_radius * F64(from.size), across, across + pi)
-  pen.arc(to.x, to.y, wire_radius * F64(to.size), across - pi, across)
+  pen.arc(from.x, from.y, thickness * F64(from.size), across, across + pi)
+  pen.arc(to.x, to.y, thickness * F64(to.size), across - pi, across)
   pen.fill()
 }
 
 fn lightness_of(dot: Dot) -> F64 { 0.7 + 0.3 * F64(dot.light) / F64(brightest) }
 
 // Covers the wires with faces. Unlike `wires`, this is meant to give the reading away.
-pub fn cover(pen: CanvasRenderingContext2D, shown: [Facet], opacity: F64) {
-  pen.save()
-  pen.global_alpha = opacity
+pub fn cover(pen: CanvasRenderingContext2D, shown: [Facet]) {
   for facet in shown {
     outline(pen, facet.dots)
     pen.fill_style =
@@ -88,6 +83,4 @@ pub fn cover(pen: CanvasRenderingContext2D, shown: [Facet], opacity: F64) {
       wire(pen, dot, facet.dots[(i + 1) % facet.dots.size], facet.mark)
     }
   }
-
-  pen.restore()
 }

@@ -5,29 +5,27 @@ import ./paint
 import ./reading { Hint, Reading }
 import ./solids { Solid }
 
-// Faces to lay over the wires, to show what a reading looks like.
-pub data Cover { reading: Reading, opacity: F64 = 1.0 }
-
-// A solid on a square canvas, which is painted again whenever one of these changes.
+// A solid on a square canvas, which is painted again whenever one of these changes. With
+// `opaque`, its faces are filled in as that reading has them.
 pub view Picture(
   solid: Solid,
   hint: Hint = 0,
   spin: F64 = 0.0,
-  cover: Cover? = none,
+  opaque: Reading? = none,
   pixels: Int = 1100,
   ...canvas,
 ) {
   var pen: CanvasRenderingContext2D? = none
 
   task repaint {
-    restart on @pen is none, solid, hint, spin, cover
+    restart on @pen is none, solid, hint, spin, opaque
 
     context = @pen else return
     corners = solid.corners(spin: spin)
     paint.clear(context)
     paint.wires(context, solid.mesh(), draw_with_hint(corners, hint))
-    if cover is some(Cover { reading, opacity }) {
-      paint.cover(context, facets.visible(solid.mesh(), corners, reading, hint.abs()), opacity)
+    if opaque is some(reading) {
+      paint.cover(context, facets.visible(solid.mesh(), corners, reading, hint.abs()))
     }
   }
 

@@ -2,7 +2,11 @@
 import json { Json }
 
 // Every solid has an amber face and a blue one. A reading says which of the two is nearer.
-pub type Reading = amber | blue
+pub table Reading | title: Str {
+  amber           | "Amber"
+  blue            | "Blue"
+}
+
 pub Reading is Json
 
 pub fn Reading.other(self) -> Reading {

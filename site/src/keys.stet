@@ -1,0 +1,84 @@
+// The two keys that the viewer holds, on the keyboard or on the screen.
+import browser
+import ./reading { Reading }
+
+// Each key and finger is followed by itself, so that lifting one doesn't cancel another.
+type Control = key(code: Text) | pointer(id: Int)
+
+table reading_for(key: Str) -> Reading? {
+  "ArrowLeft" or "f" or "F"  => :amber
+  "ArrowRight" or "j" or "J" => :blue
+  else                       => none
+}
+
+// Holding both is as undecided as holding neither.
+fn answer_of(held: [Reading]) -> Reading? {
+  claim every reading: Reading {
+    (result == reading) == (held.has(reading) and not held.has(reading.other()))
+  }
+
+  first = try held.first()
+  if held.has(first.other()) { none } else { first }
+}
+
+// A button for each reading. `on.answer` is sent whenever a key goes down or up, and `on.away` when
+// the page can no longer tell what's held.
+pub view Keys(picture: view(Reading) = view(_) {}, on.answer: Reading?, on.away) {
+  var held = Map<Control, Reading>()
+
+  fn hold(control: Control, reading: Reading) {
+    @held[control] = reading
+    on.answer(answer_of(@held.values()))
+  }
+
+  fn release(control: Control) {
+    if @held.swap_remove(control) is not none { on.answer(answer_of(@held.values())) }
+  }
+
+  fn release_all() {
+    @held = Map()
+    on.answer(none)
+    on.away()
+  }
+
+  fn press(event: KeyboardEvent) {
+    // A Mac doesn't report keys that are let go while Command is down.
+    if event.meta_key { return release_all() }
+    if event.ctrl_key or event.alt_key { return }
+    reading = reading_for(event.key) else return
+    event.prevent_default()
+    if not event.repeat { hold(:key(event.code), reading) }
+  }
+
+  fn listen() {
+    window.on_keydown(event => press(event))
+    window.on_keyup(event => release(:key(event.code)))
+    window.on_blur(_ => release_all())
+    document.on_visibilitychange(_ => release_all())
+  }
+
+  <div class="keys" on.mount={listen()}>
+    for reading in Reading.all {
+      <button
+        class="plain key {reading.name}"
+        aria-label="{reading.title} is nearer"
+        aria-pressed={@held.values().has(reading)}
+        on.pointerdown={if event.button == 0 { hold(:pointer(event.id), reading) }}
+        // With this handler, the button hears a pointer that slides off it and is then lifted.
+        on.pointermove={}
+        on.pointerup={release(:pointer(event.id))}
+        on.pointercancel={release(:pointer(event.id))}
+        on.contextmenu.prevent={}
+        on.keydown={
+          if (event.key is " " | "Enter") and not event.repeat { hold(:key(event.code), reading) }
+        }
+      >
+        picture(reading)
+        <kbd>
+          if reading == :amber { "←" } else { "→" }
+        </kbd>
+        <span><b>{reading.title}</b> " is nearer"</span>
+      </button>
+    }
+  </div>
+}

@@ -1,0 +1,74 @@
+import test_tabs { BrowserTab, css, open_tab, role }
+
+with test_tabs
+
+test "the cube's amber face is on the left, and its blue face on the right" {
+  tab = open_tab("/")
+  cube = role(:img, "A wire cube")
+  side = tab.bounding_box(cube).width
+  left = tab.color_at(cube, 0.25 * side, 0.6 * side)
+  right = tab.color_at(cube, 0.75 * side, 0.4 * side)
+  expect left.r > left.b + 20 and right.b > right.r + 20
+}
+
+test "choosing a solid changes the picture and what will be measured" {
+  tab = open_tab("/")
+  tab.click("Star")
+  expect tab.is_visible(role(:img, "A wire star"))
+  expect tab.attribute("Measure me on the star", "href") == "/measure/star"
+}
+
+fn revealed(tab: BrowserTab) -> Text? {
+  shown = css(".reveal.shown canvas")
+  if tab.count(shown) == 0 { none } else { tab.attribute(shown, "aria-label") }
+}
+
+test "one key reveals its reading, and both or neither reveal nothing" {
+  tab = open_tab("/")
+  tab.key_down("left")
+  expect revealed(tab) == "With amber in front"
+  tab.key_down("j")
+  expect revealed(tab) is none
+  tab.key_up("left")
+  expect revealed(tab) == "With blue in front"
+  tab.key_up("j")
+  expect revealed(tab) is none
+}
+
+test "a reading stays held until the last of its keys is let go" {
+  tab = open_tab("/")
+  tab.key_down("left")
+  tab.key_down("f")
+  tab.key_up("left")
+  expect revealed(tab) == "With amber in front"
+}
+
+test "Space holds the button that has the focus" {
+  tab = open_tab("/")
+  tab.focus("Blue is nearer")
+  tab.key_down("space")
+  expect revealed(tab) == "With blue in front"
+  tab.press("tab")
+  tab.key_up("space")
+  expect revealed(tab) is none
+}
+
+test "a pointer that's lifted somewhere else still lets go" {
+  tab = open_tab("/")
+  tab.hover("Blue is nearer")
+  tab.pointer_down()
+  tab.point_at(css("h1"), 5.0, 5.0)
+  expect revealed(tab) == "With blue in front"
+  tab.pointer_up()
+  expect revealed(tab) is none
+}
+
+test "two fingers are followed apart, and an interrupted touch lets go" {
+  tab = open_tab("/")
+  tab.finger_down("Amber is nearer", 20.0, 20.0)
+  tab.finger_down("Blue is nearer", 20.0, 20.0, finger: 2)
+  tab.finger_up()
+  expect revealed(tab) == "With blue in front"
+  tab.cancel_touch()
+  expect revealed(tab) is none
+}
