@@ -6,9 +6,9 @@
 :root {
   --font-size: 16px;
   --font-heading: "Iowan Old Style", "Palatino Linotype", Palatino, Georgia, "Liberation Serif", serif;
-  --background: #0b0e14;
-  --card: #131821;
-  --popover: #131821;
+  --background: light-dark(white, #0b0e14);
+  --card: light-dark(white, #131821);
+  --popover: light-dark(white, #131821);
   --radius: 0.75rem;
 }
 

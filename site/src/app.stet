@@ -1,6 +1,7 @@
 // Importing a screen gives it its address.
 import calls { CallError }
 import ./layout { Layout }
+import ./measure
 import ./welcome
 
 view NotFound(error: CallError) at else in Layout {

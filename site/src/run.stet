@@ -1,10 +1,11 @@
 // A run is ten trials, one straight after another. This shares out the time among them.
 import ./reading { Hint, Reading }
 import ./schedule { next_hint }
-import ./trial { Span, SpanLength, Trial, length, trial_ms }
+import ./trial { Span, SpanLength, Trial, length, spans_of, trial_ms }
 
 pub const trial_count = 10
 pub const run_ms = trial_count * trial_ms
+const glide_ms = 500
 
 // `hint` and `spans` belong to the trial that's under way.
 pub type Run {
@@ -20,6 +21,15 @@ pub fn Run.new() -> Run { Run { finished: [], hint: next_hint([]), spans: [] } }
 pub fn Run.elapsed(self) -> Int { @finished.size * trial_ms + length(@spans) }
 
 pub fn Run.is_over(self) -> Bool { @finished.size == trial_count }
+
+// The hint to draw. A jump would catch the eye and cause a flip by itself, so each trial glides
+// from the last one's hint to its own.
+pub fn Run.shown_hint(self) -> Hint {
+  previous = @finished.last() else return @hint
+  previous.hint + (@hint - previous.hint) * min(length(@spans), glide_ms) / glide_ms
+}
+
+pub fn Run.all_spans(self) -> List<Span> { spans_of(@finished) + @spans }
 
 spec fn counted(run: Run, seen: Reading?) -> Int {
   run.finished.sum(done => counted_in(done.spans, seen)) + counted_in(run.spans, seen)

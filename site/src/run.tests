@@ -11,6 +11,16 @@ test "an answer that's held across the end of a trial is split between the two" 
   expect run.spans == [Span { seen: :blue, ms: 6 }] and run.hint == 25
 }
 
+test "the hint glides to each trial's setting in half a second" {
+  var run = Run()
+  run.record(:blue, 16_000)
+  expect run.shown_hint() == -25
+  run.record(:blue, 200)
+  expect run.shown_hint() == -35
+  run.record(:blue, 300)
+  expect run.shown_hint() == -50
+}
+
 test "a run ends on its last millisecond, and takes no more" {
   var run = Run()
   run.record(none, 79_999)
@@ -29,9 +39,7 @@ test "a run matches a list with an entry for each millisecond" (answers: [(Readi
   }
 
   var found = List<Reading?>()
-  for span in run.finished.flat_map(done => done.spans) + run.spans {
-    found.grow_by(span.ms, span.seen)
-  }
+  for span in run.all_spans() { found.grow_by(span.ms, span.seen) }
 
   expect found == expected
 }

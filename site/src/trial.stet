@@ -14,6 +14,8 @@ pub Trial is Json
 
 pub fn length(spans: [Span]) -> Int { spans.sum(span => Int(span.ms)) }
 
+pub fn spans_of(trials: [Trial]) -> List<Span> { trials.flat_map(trial => trial.spans) }
+
 pub fn time_seen(spans: [Span], seen: Reading?) -> Int {
   spans.sum(span => if span.seen == seen { Int(span.ms) } else { 0 })
 }

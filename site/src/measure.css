@@ -1,0 +1,36 @@
+.measure {
+  display: flex;
+  flex-direction: column;
+  align-items: center;
+  justify-content: space-between;
+  gap: 0.75rem;
+  min-height: calc(100svh - 4rem);
+  padding-bottom: 0.75rem;
+}
+
+/* The height is fixed, so that the solid and the keys stay put when the words change. */
+.prompt { display: grid; align-content: center; gap: 0.3rem; height: 4rem; text-align: center; }
+h1 { font-size: clamp(1.2rem, 4vw, 1.9rem); }
+.stage { width: min(100%, clamp(12rem, 100svh - 19.5rem, 40rem)); }
+
+.progress {
+  display: flex;
+  flex-wrap: wrap;
+  align-items: center;
+  justify-content: space-between;
+  gap: 0.4rem;
+  width: min(100%, 38rem);
+  margin-top: 0.4rem;
+  font-variant-numeric: tabular-nums;
+}
+
+.running :global(.ribbon) { opacity: 0.55; }
+
+/* On a phone that's held sideways, the keys go under the thumbs. */
+@media (max-height: 30rem) and (orientation: landscape) {
+  .measure { display: grid; grid-template-columns: 100%; justify-items: center; gap: 0; }
+  .prompt { height: 3rem; }
+  h1 { font-size: 1.2rem; }
+  .stage { grid-area: 2 / 1; width: calc(100svh - 11.5rem); }
+  .measure :global(div.keys) { grid-area: 2 / 1; gap: calc(100svh - 10rem); width: 100%; }
+}

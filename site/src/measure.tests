@@ -1,0 +1,74 @@
+import test_tabs { BrowserTab, css, role, wait }
+import ./viewer { hold, open, shows_cube_with }
+
+with test_tabs
+
+// Each piece of the ribbon, with how many seconds its width stands for.
+fn ribbon(tab: BrowserTab) -> List<Text> {
+  whole = tab.bounding_box(css(".ribbon")).width
+  List.filled_by(tab.count(css(".ribbon span")), i => {
+    piece = css(".ribbon span:nth-child({i + 1})")
+    (answer, _) = (tab.attribute(piece, "class") else "").cut(' ')
+    "{answer} {(80.0 * tab.bounding_box(piece).width / whole).to_fixed(1)}"
+  })
+}
+
+test "the clock waits for the first key" {
+  tab = open("/")
+  tab.click("Measure me on the cube")
+  wait(20s)
+  expect tab.is_visible("Hold the key for the face that seems nearer") and tab.is_disabled("Pause")
+  expect tab.texts(css(".count")) == ["Trial 1 of 10 · 0 flips"] and ribbon(tab) == []
+}
+
+test "one key counts for its reading, and neither or both count as undecided" {
+  tab = open("/measure/cube")
+  hold(tab, "left", 3100ms)
+  wait(600ms)
+  tab.key_down("right")
+  wait(2s)
+  hold(tab, "left", 1200ms)
+  wait(2s)
+  tab.press("escape")
+  expect ribbon(tab)
+    == ["amber 3.1", "undecided 0.6", "blue 2.0", "undecided 1.2", "blue 1.1", "blue 0.9"]
+  expect tab.texts(css(".count")) == ["Trial 2 of 10 · 1 flip"]
+}
+
+test "the picture starts with no hint, and then leans against the favorite" {
+  tab = open("/measure/cube")
+  cube = role(:img, "A wire cube")
+  expect shows_cube_with(tab, cube, 0)
+  hold(tab, "left", 17s)
+  expect shows_cube_with(tab, cube, 50) and not shows_cube_with(tab, cube, 0)
+}
+
+test "a pause lasts until a key is pressed afresh" {
+  tab = open("/measure/cube")
+  tab.key_down("left")
+  wait(2s)
+  tab.click("Pause")
+  tab.key_repeat("left")
+  wait(5s)
+  tab.key_up("left")
+  wait(5s)
+  expect tab.is_visible("Paused")
+  hold(tab, "right", 1s)
+  expect not tab.is_visible("Paused")
+  tab.press("escape")
+  expect ribbon(tab) == ["amber 2.0", "blue 1.0"]
+}
+
+test "leaving the tab pauses the run, and forgets the key that was down" {
+  tab = open("/measure/cube")
+  tab.key_down("left")
+  wait(2s)
+  tab.hide()
+  wait(2s)
+  tab.show()
+  wait(1s)
+  expect tab.is_visible("Paused")
+  hold(tab, "right", 1s)
+  tab.press("escape")
+  expect ribbon(tab) == ["amber 2.0", "blue 1.0"]
+}
