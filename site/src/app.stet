@@ -2,6 +2,7 @@
 import calls { CallError }
 import ./layout { Layout }
 import ./measure
+import ./results
 import ./welcome
 
 view NotFound(error: CallError) at else in Layout {

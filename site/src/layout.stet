@@ -1,9 +1,22 @@
 import icons { Icon }
+import router
 
 pub view Layout(children: view()) {
+  live section = router.segments().first() else ""
+
   <div class="frame dark">
     <header>
-      <a class="home" href="/"><Icon name={icons.box}/><span>"Which Face Is Nearer"</span></a>
+      <a class="home" href="/" aria-label="Which Face Is Nearer">
+        <Icon name={icons.box}/><span>"Which Face Is Nearer"</span>
+      </a>
+      <nav>
+        <a href="/" aria-current={if @section is "" | "measure" { "page" }}>
+          "Measure"
+        </a>
+        <a href="/results" aria-current={if @section == "results" { "page" }}>
+          "Results"
+        </a>
+      </nav>
     </header>
     <main>children()</main>
   </div>

@@ -1,6 +1,8 @@
 // The screen on which a run takes place. It doesn't say what the hint is, which would sway the
 // answer.
 import browser
+import router
+import ./archive
 import ./keys { Keys }
 import ./layout { Layout }
 import ./picture { Picture }
@@ -15,9 +17,11 @@ fn now() -> Size { Clock.monotonic_micros() / 1000 }
 view Measure(solid: Solid) at "/measure/{solid}" in Layout {
   var watch = Stopwatch()
   live spans = @watch.run.all_spans()
+  live is_over = @watch.run.is_over()
+  live is_counting = @watch.is_running() and not @is_over
 
   task keep_time {
-    run while @watch.is_running()
+    run while @is_counting
 
     window.on_keydown(event => if event.key == "Escape" { @watch.pause(now()) })
     loop {
@@ -26,10 +30,28 @@ view Measure(solid: Solid) at "/measure/{solid}" in Layout {
     }
   }
 
+  task guard_progress {
+    run while not @spans.is_empty() and not @is_over
+
+    await router.ask_before_leaving("Leave this run? Only a finished one is kept.")
+  }
+
+  task finish {
+    run while @is_over
+
+    id = archive.add(solid, @watch.run.finished)
+
+    // The wait keeps a finger that's about to press a key from landing on the results.
+    await sleep(1500ms)
+    router.replace("/results?id={id}")
+  }
+
   <title>"Measuring the {solid.name}"</title>
-  <div class="measure" class.running={@watch.is_running()}>
+  <div class="measure" class.running={@is_counting}>
     <div class="prompt" role="status">
-      if @watch.is_running() {
+      if @is_over {
+        <h1>"Done. You can let go."</h1>
+      } else if @is_counting {
         <p class="muted">"Switch keys when it flips. Let go if you can’t tell."</p>
       } else if @spans.is_empty() {
         <h1>"Hold the key for the face that seems nearer"</h1>
@@ -49,7 +71,7 @@ view Measure(solid: Solid) at "/measure/{solid}" in Layout {
         "Trial {min(@watch.run.finished.size + 1, trial_count)} of {trial_count} · "
         {flip_times(@spans).size.with_noun("flip", "flips")}
       </p>
-      <button class="ghost small" disabled={not @watch.is_running()} on.click={@watch.pause(now())}>
+      <button class="ghost small" disabled={not @is_counting} on.click={@watch.pause(now())}>
         "Pause"
       </button>
     </div>

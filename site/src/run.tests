@@ -46,7 +46,7 @@ test "a run matches a list with an entry for each millisecond" (answers: [(Readi
 
 // A made-up viewer who holds each reading for about two and a half seconds at `balance`, and holds
 // a reading for longer as the hint moves its way.
-fn measure(balance: Int, seed: Int) -> Int? {
+fn measure(balance: Int, seed: Int) -> Hint? {
   var rng = random.new(seed), run = Run(), seen = Reading.amber, patience = 1.0
   while not run.is_over() {
     support = F64(run.hint - balance) / (if seen == :blue { 30.0 } else { -30.0 })
@@ -55,7 +55,7 @@ fn measure(balance: Int, seed: Int) -> Int? {
     run.record(seen, 100)
   }
 
-  if judge(run.finished) is :balanced(found) { found.center } else { none }
+  judge(run.finished).balance()
 }
 
 test "a run finds a made-up viewer's balance to within eight points" {

@@ -15,6 +15,10 @@ pub type Verdict =
   // Neither was ever favored.
   | undecided
 
+pub fn Verdict.balance(self) -> Hint? {
+  if self is :balanced(found) { found.center } else { none }
+}
+
 // All the trials at one setting count together.
 pub fn tally_at(trials: [Trial], hint: Hint) -> Tally {
   tally(trials.filter(trial => trial.hint == hint))

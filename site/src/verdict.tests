@@ -1,8 +1,6 @@
 import ./samples { held }
 
-fn balance(trials: [Trial]) -> Int? {
-  if judge(trials) is :balanced(found) { found.center } else { none }
-}
+fn balance(trials: [Trial]) -> Hint? { judge(trials).balance() }
 
 test "with no answers, or only ties, neither reading is favored" {
   expect judge([]) is :undecided

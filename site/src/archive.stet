@@ -1,0 +1,13 @@
+// Keeps the finished runs in this browser.
+import storage
+import ./sessions { History, WholeRun }
+import ./solids { Solid }
+
+live saved = storage.slot("history", History {})
+
+pub live all = @saved.value.sessions
+
+pub fn add(solid: Solid, trials: WholeRun) -> Int {
+  now = Clock.now()
+  @saved.change(history => history.add(solid, now, trials))
+}

@@ -1,0 +1,64 @@
+// What one finished run showed.
+import ./archive
+import ./layout { Layout }
+import ./picture { Picture }
+import ./sessions { Session }
+import ./solids { Solid }
+import ./trial { Trial, flip_times, spans_of, tally }
+import ./verdict { Verdict, judge }
+import ./wording { hint_text, seconds }
+
+// With no id, this shows the latest run.
+view Results(id: Int? = none) at "/results" in Layout {
+  <title>"Your results"</title>
+  if archive.all.last_where(session => id is none or id == session.id) is some(session) {
+    <Report session={session}/>
+  } else {
+    <div class="empty">
+      <h1>
+        if id is none { "No results yet" } else { "That run isn’t in this browser" }
+      </h1>
+      <p>"A run takes 80 seconds, and leaves a timeline of your flips here."</p>
+      <a class="button primary" href="/">"Choose a solid"</a>
+    </div>
+  }
+}
+
+view Report(session: Session) {
+  live outcome = judge(session.trials)
+
+  <article>
+    <Summary solid={session.solid} outcome={@outcome}/>
+    <Totals trials={session.trials}/>
+  </article>
+}
+
+view Summary(solid: Solid, outcome: Verdict) {
+  live hint = outcome.balance() else 0
+
+  <div class="summary">
+    <div class="words">
+      <h1>{wording.headline(outcome)}</h1>
+      <p class="lead">{wording.explanation(outcome, solid)}</p>
+      <p class="muted">{wording.advice(outcome)}</p>
+      <div class="row">
+        <a class="button" href="/?solid={solid.name}">"Measure again"</a>
+      </div>
+    </div>
+    <figure>
+      <Picture solid={solid} hint={@hint} pixels={800} aria-label="A wire {solid.name}"/>
+      <figcaption class="muted">"{solid.title}, {hint_text(@hint)}"</figcaption>
+    </figure>
+  </div>
+}
+
+view Totals(trials: [Trial]) {
+  live times = tally(trials)
+
+  <dl class="stats">
+    <div><dt>"Flips"</dt><dd>{flip_times(spans_of(trials)).size}</dd></div>
+    <div><dt class="swatch amber">"Amber nearer"</dt><dd>{seconds(@times.amber)}</dd></div>
+    <div><dt class="swatch blue">"Blue nearer"</dt><dd>{seconds(@times.blue)}</dd></div>
+    <div><dt class="swatch undecided">"Undecided"</dt><dd>{seconds(@times.undecided)}</dd></div>
+  </dl>
+}

@@ -1,0 +1,57 @@
+import test_tabs { BrowserTab, css, wait }
+import ./viewer { hold, open, shows_cube_with }
+
+with test_tabs
+
+// Holds amber through hints of 0 and 25, and blue at 50. The rest is undecided. That puts the
+// balance halfway from 25 to 50, and the first trial tips it up to 38.
+fn finish_a_run(tab: BrowserTab) {
+  hold(tab, "left", 16s)
+  hold(tab, "right", 8s)
+  wait(58s)
+}
+
+test "a finished run is reported, and is still there after a reload" {
+  tab = open("/measure/cube")
+  finish_a_run(tab)
+  expect tab.address() == "/results?id=1"
+  tab.reload()
+  expect tab.texts(css("h1")) == ["You favor amber. A hint of 38% evens it out."]
+  expect tab.has_text(css(".lead"), "38% toward blue") and tab.has_text(css(".lead"), "53 cm away")
+  expect tab.texts(css(".stats dd")) == ["1", "16.0 s", "8.0 s", "56.0 s"]
+  expect shows_cube_with(tab, css(".summary canvas"), 38)
+}
+
+test "a viewer who never flips gets no balance point" {
+  tab = open("/measure/star")
+  hold(tab, "right", 80500ms)
+  expect tab.is_visible("Done. You can let go.")
+  hold(tab, "left", 2s)
+  expect tab.texts(css("h1")) == ["Blue never gave way."]
+  expect tab.texts(css(".stats dd")) == ["0", "0.0 s", "80.0 s", "0.0 s"]
+  expect tab.texts(css(".summary figcaption")) == ["Star, no hint"]
+}
+
+test "a run is still reported if the browser can't save it" {
+  tab = open("/measure/cube")
+  tab.set_storage_full(true)
+  finish_a_run(tab)
+  expect tab.texts(css("h1")) == ["You favor amber. A hint of 38% evens it out."]
+}
+
+test "leaving partway asks first, and keeps nothing" {
+  tab = open("/measure/cube")
+  hold(tab, "left", 9s)
+  tab.set_allowed(:dialogs, false)
+  tab.click("Results")
+  expect tab.browser_messages() == ["Leave this run? Only a finished one is kept."]
+  expect tab.address() == "/measure/cube"
+  tab.set_allowed(:dialogs, true)
+  tab.click("Results")
+  wait(80s)
+  expect tab.is_visible("No results yet")
+}
+
+test "a link to someone else's run says that it isn't here" {
+  expect open("/results?id=7").is_visible("That run isn’t in this browser")
+}

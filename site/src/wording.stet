@@ -1,0 +1,66 @@
+// Puts hints and verdicts into words.
+import ./drawing { nearest_eye }
+import ./reading { Hint, full_strength, hinted_reading }
+import ./solids { Solid }
+import ./verdict { Verdict }
+
+// One run can't tell a balance that's this close to 0 from having no favorite.
+const even_within = 5
+
+// A curve that's this wide is nearly flat, so its center could easily be somewhere else.
+const loose_width = 70.0
+
+pub fn hint_text(hint: Hint) -> Text {
+  if hint == 0 { "no hint" } else { "{hint.abs()}% toward {hinted_reading(hint).name}" }
+}
+
+pub fn seconds(ms: Int) -> Text { "{(F64(ms) / 1000.0).to_fixed(1)} s" }
+
+// How far away a solid with a radius of 5 cm would be, to have this much perspective.
+fn distance(hint: Hint) -> Text {
+  if hint == 0 { return "infinitely far" }
+  cm = F64(5 * nearest_eye * full_strength) / F64(hint.abs())
+  if cm < 100.0 { "{cm.to_fixed(0)} cm" } else { "{(cm / 100.0).to_fixed(1)} m" }
+}
+
+pub fn perspective(solid: Solid, hint: Hint) -> Text {
+  "That’s the perspective of a real {solid.name}, about 10 cm from tip to tip, seen from "
+    + "{distance(hint)} away."
+}
+
+pub fn headline(verdict: Verdict) -> Text {
+  match verdict {
+    :balanced(found) if found.center.abs() <= even_within => "You have no clear favorite."
+    :balanced(found) => {
+      favorite = hinted_reading(found.center).other()
+      "You favor {favorite.name}. A hint of {found.center.abs()}% evens it out."
+    }
+    :one_sided(favorite) => "{favorite.title} never gave way."
+    :backward => "You went against the hints."
+    :undecided => "Neither face won."
+  }
+}
+
+pub fn explanation(verdict: Verdict, solid: Solid) -> Text {
+  match verdict {
+    :balanced(found) => "Your balance point is {hint_text(found.center)}, where each face should "
+      + "seem nearer half the time. {perspective(solid, found.center)}"
+    :one_sided(favorite) => "There’s no balance point, because you didn’t favor "
+      + "{favorite.other().name} at any setting."
+    :backward => "There’s no balance point, because the further the hints leaned toward one face, "
+      + "the more you chose the other."
+    :undecided => "There’s no balance point, because you didn’t favor either face at any setting."
+  }
+}
+
+pub fn advice(verdict: Verdict) -> Text {
+  match verdict {
+    :balanced(found) if found.width >= loose_width =>
+      "The hints barely swayed you, so this is only a rough guess."
+    :balanced(_) => "One run gives an estimate. Measure again to see how steady it is."
+    :one_sided(favorite) => "On the first screen, hold the {favorite.other().name} key to see the "
+      + "other reading, and try to keep it as you let go."
+    :backward => "Were the keys swapped? The left one is for amber, and the right one for blue."
+    :undecided => "Keep a key held down for as long as its face seems nearer. Taps aren’t enough."
+  }
+}

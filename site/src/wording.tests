@@ -1,0 +1,19 @@
+import ./curve { Curve }
+
+fn balanced(center: Hint, width: F64 = 12.0) -> Verdict { :balanced(Curve { center, width }) }
+
+test "the favorite is the reading that the balancing hint works against" {
+  expect headline(balanced(6)) == "You favor amber. A hint of 6% evens it out."
+  expect headline(balanced(-40)) == "You favor blue. A hint of 40% evens it out."
+  expect headline(balanced(-5)) == "You have no clear favorite."
+}
+
+test "a weaker hint is a view from further away" {
+  expect distance(100) == "20 cm" and distance(-23) == "87 cm" and distance(8) == "2.5 m"
+  expect distance(0) == "infinitely far"
+}
+
+test "a nearly flat curve is called a rough guess" {
+  expect advice(balanced(20, width: 70.0)).contains("rough guess")
+  expect not advice(balanced(20, width: 50.0)).contains("rough guess")
+}
