@@ -24,3 +24,14 @@ h1 { font-size: clamp(2rem, 4.5vw, 3.1rem); line-height: 1.05; }
 h2 { font-size: 1.6rem; }
 .lead { font-size: 1.2rem; line-height: 1.5; }
 canvas { display: block; width: 100%; height: auto; }
+
+/* What the two charts share. */
+.chart { display: block; width: 100%; overflow: visible; }
+.chart .axis { stroke: #3a4252; }
+.chart .balance { stroke: var(--foreground); stroke-dasharray: 5 5; }
+
+/* Each label has no width of its own, so that they're evenly spaced whatever they say. */
+.ticks { display: flex; justify-content: space-between; color: var(--muted-foreground); font-size: 0.8rem; }
+.ticks > * { display: flex; justify-content: center; width: 0; white-space: nowrap; }
+.ticks > :first-child { justify-content: start; }
+.ticks > :last-child { justify-content: end; }

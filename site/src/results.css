@@ -4,6 +4,9 @@ article { display: grid; grid-template-columns: minmax(0, 1fr); gap: 2.5rem; pad
 .words { display: grid; flex: 1 1 22rem; gap: 1rem; max-width: 38rem; }
 figure { flex: 0 1 21rem; margin: 0 auto; text-align: center; }
 
+section { display: grid; grid-template-columns: minmax(0, 1fr); align-content: start; gap: 0.75rem; }
+section > p { max-width: 44rem; }
+
 .swatch::before {
   content: "";
   display: inline-block;

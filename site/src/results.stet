@@ -4,6 +4,7 @@ import ./layout { Layout }
 import ./picture { Picture }
 import ./sessions { Session }
 import ./solids { Solid }
+import ./timeline { Timeline }
 import ./trial { Trial, flip_times, spans_of, tally }
 import ./verdict { Verdict, judge }
 import ./wording { hint_text, seconds }
@@ -30,6 +31,14 @@ view Report(session: Session) {
   <article>
     <Summary solid={session.solid} outcome={@outcome}/>
     <Totals trials={session.trials}/>
+    <section>
+      <h2>"Your timeline of flips"</h2>
+      <p class="muted">
+        "The strip is what you saw, with a dot at each flip. Under it is the hint that each trial had, in the color of the face that it brought forward."
+        if @outcome is :balanced(_) { " The dashed line is your balance point." }
+      </p>
+      <Timeline trials={session.trials} balance={@outcome.balance()}/>
+    </section>
   </article>
 }
 

@@ -1,5 +1,6 @@
 // Trials for the other tests to use.
 import ./reading { Hint }
+import ./sessions { WholeRun }
 import ./trial { Span, Trial, trial_ms }
 
 // A trial that's amber and then blue for these many milliseconds, and undecided for the rest.
@@ -10,3 +11,21 @@ pub fn held(hint: Hint, amber: Int = 0, blue: Int = 0) -> Trial {
   if amber + blue < trial_ms { spans.push(Span { seen: none, ms: trial_ms - amber - blue }) }
   Trial { hint, spans }
 }
+
+// A run whose answers are mirrored on the two sides of `center`, which is therefore its balance.
+pub fn balanced_at(center: Int) -> WholeRun {
+  [
+    held(center - 20, amber: 6000, blue: 1500),
+    held(center + 20, amber: 1500, blue: 6000),
+    held(center - 50, amber: 8000),
+    held(center + 50, blue: 8000),
+    held(center - 10, amber: 8000),
+    held(center + 10, blue: 8000),
+    held(center - 10, amber: 2000, blue: 6000),
+    held(center + 10, amber: 6000, blue: 2000),
+    held(center, amber: 3000, blue: 3000),
+    held(center + 5),
+  ]
+}
+
+pub fn always_amber() -> WholeRun { List.filled_by(10, i => held(min(25 * i, 100), amber: 8000)) }

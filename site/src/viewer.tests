@@ -1,10 +1,23 @@
 // Steps that the page tests share.
-import test_tabs { BrowserTab, open_tab, wait }
+import json
+import test_tabs { BrowserTab, open_blank_tab, open_tab, wait }
+import ./sessions { History, WholeRun }
+import ./solids { Solid }
 
 // Few frames make a test quick, and show that the timing doesn't depend on them.
 pub fn open(address: Str) -> BrowserTab {
   tab = open_tab(address)
   tab.set_frame_rate(4)
+  tab
+}
+
+// Opens the page in a browser that has saved these runs, oldest first.
+pub fn open_after(runs: [(Solid, WholeRun)], address: Str) -> BrowserTab {
+  var history = History {}
+  for (solid, trials) in runs { _ = history.add(solid, Clock.now(), trials) }
+  tab = open_blank_tab()
+  tab.store(:local, "history", json.encode(history))
+  tab.visit(address)
   tab
 }
 
