@@ -19,7 +19,7 @@
 b.amber, b.blue { color: var(--tone); }
 
 h1, h2, h3, p { margin: 0; }
-h1, h2, h3 { font-weight: 400; letter-spacing: -0.01em; }
+h1, h2, h3 { font-family: var(--font-heading); font-weight: 400; letter-spacing: -0.01em; }
 h1 { font-size: clamp(2rem, 4.5vw, 3.1rem); line-height: 1.05; }
 h2 { font-size: 1.6rem; }
 .lead { font-size: 1.2rem; line-height: 1.5; }

@@ -7,6 +7,8 @@ figure { flex: 0 1 21rem; margin: 0 auto; text-align: center; }
 section { display: grid; grid-template-columns: minmax(0, 1fr); align-content: start; gap: 0.75rem; }
 section > p { max-width: 44rem; }
 
+.columns { --column-width: 28rem; --gap: 3rem; }
+
 .swatch::before {
   content: "";
   display: inline-block;

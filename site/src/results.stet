@@ -1,11 +1,13 @@
 // What one finished run showed.
 import ./archive
+import ./curve_chart { CurveChart }
 import ./layout { Layout }
 import ./picture { Picture }
 import ./sessions { Session }
 import ./solids { Solid }
 import ./timeline { Timeline }
 import ./trial { Trial, flip_times, spans_of, tally }
+import ./trial_table { TrialTable }
 import ./verdict { Verdict, judge }
 import ./wording { hint_text, seconds }
 
@@ -39,6 +41,7 @@ view Report(session: Session) {
       </p>
       <Timeline trials={session.trials} balance={@outcome.balance()}/>
     </section>
+    <Evidence trials={session.trials} outcome={@outcome}/>
   </article>
 }
 
@@ -70,4 +73,22 @@ view Totals(trials: [Trial]) {
     <div><dt class="swatch blue">"Blue nearer"</dt><dd>{seconds(@times.blue)}</dd></div>
     <div><dt class="swatch undecided">"Undecided"</dt><dd>{seconds(@times.undecided)}</dd></div>
   </dl>
+}
+
+view Evidence(trials: [Trial], outcome: Verdict) {
+  <div class="columns">
+    <section>
+      <h2>"How the hints swayed you"</h2>
+      <p class="muted">
+        "Each dot is one setting of the hint."
+        if outcome is :balanced(_) { " The curve is even at your balance." }
+      </p>
+      <CurveChart trials={trials} outcome={outcome}/>
+    </section>
+    <section>
+      <h2>"Every millisecond"</h2>
+      <p class="muted">"Each trial has 8,000. With no key or both, they count as undecided."</p>
+      <TrialTable trials={trials}/>
+    </section>
+  </div>
 }

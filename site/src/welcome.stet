@@ -19,7 +19,7 @@ view Welcome(edit solid: Solid = :cube) at "/" in Layout {
     <div class="invitation">
       <p class="muted">
         "You probably have a favorite. Spend 80 seconds holding the key for whichever face seems "
-        "nearer, while the page slips in real perspective and shading to find how much it takes to "
+        "nearer, while the page slips in hints of real perspective and shading to find how much it takes to "
         "change your mind."
       </p>
       <SolidChoices chosen={edit @solid}/>
