@@ -11,3 +11,7 @@ pub fn add(solid: Solid, trials: WholeRun) -> Int {
   now = Clock.now()
   @saved.change(history => history.add(solid, now, trials))
 }
+
+pub fn remove(id: Int) {
+  @saved.change(history => history.sessions.retain(session => session.id != id))
+}

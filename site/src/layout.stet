@@ -1,5 +1,6 @@
 import icons { Icon }
 import router
+import widgets/dialog
 
 pub view Layout(children: view()) {
   live section = router.segments().first() else ""
@@ -19,5 +20,6 @@ pub view Layout(children: view()) {
       </nav>
     </header>
     <main>children()</main>
+    <dialog.ConfirmDialog/>
   </div>
 }

@@ -2,6 +2,7 @@
 import ./archive
 import ./curve_chart { CurveChart }
 import ./layout { Layout }
+import ./past_runs { PastRuns }
 import ./picture { Picture }
 import ./sessions { Session }
 import ./solids { Solid }
@@ -42,6 +43,10 @@ view Report(session: Session) {
       <Timeline trials={session.trials} balance={@outcome.balance()}/>
     </section>
     <Evidence trials={session.trials} outcome={@outcome}/>
+    <section>
+      <h2>"All your runs"</h2>
+      <PastRuns current={session.id}/>
+    </section>
   </article>
 }
 

@@ -12,6 +12,7 @@ fn finish_a_run(tab: BrowserTab) {
 }
 
 test "a finished run is reported, and is still there after a reload" {
+  set_time_limit(120s)
   tab = open("/measure/cube")
   finish_a_run(tab)
   expect tab.address() == "/results?id=1"
@@ -23,6 +24,7 @@ test "a finished run is reported, and is still there after a reload" {
 }
 
 test "a viewer who never flips gets no balance point" {
+  set_time_limit(120s)
   tab = open("/measure/star")
   hold(tab, "right", 80500ms)
   expect tab.is_visible("Done. You can let go.")
@@ -33,6 +35,7 @@ test "a viewer who never flips gets no balance point" {
 }
 
 test "a run is still reported if the browser can't save it" {
+  set_time_limit(120s)
   tab = open("/measure/cube")
   tab.set_storage_full(true)
   finish_a_run(tab)

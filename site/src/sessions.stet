@@ -1,12 +1,16 @@
 // The finished runs. Only the answers are saved, and each verdict is worked out afresh from them.
 import json { Json }
+import ./reading { Hint }
 import ./run { trial_count }
 import ./solids { Solid }
 import ./trial { Trial }
+import ./verdict { judge }
 
 pub type WholeRun = List<Trial> where it.size == trial_count
 
 pub data Session { key id: Int, solid: Solid, ended: Moment, trials: WholeRun }
+
+pub fn Session.balance(self) -> Hint? { judge(@trials).balance() }
 
 // The oldest session is first.
 pub data History { sessions: List<Session> = [], last_id: Int = 0 }

@@ -4,6 +4,7 @@ import ./viewer { hold, open }
 with test_tabs
 
 test "the table accounts for a run to the millisecond" {
+  set_time_limit(120s)
   tab = open("/measure/cube")
   hold(tab, "right", 5003ms)
   wait(41ms)

@@ -1,0 +1,22 @@
+.runs { display: grid; gap: 0.25rem; margin: 0; padding: 0; outline: none; --ribbon-height: 0.9rem; }
+li { display: flex; align-items: center; gap: 0.5rem; }
+
+a {
+  display: grid;
+  flex: 1;
+  grid-template-columns: 17rem minmax(0, 1fr);
+  align-items: center;
+  gap: 0.4rem 1rem;
+  padding: 0.6rem 1rem;
+  border: 1px solid transparent;
+  border-radius: var(--radius);
+  color: inherit;
+  text-decoration: none;
+}
+
+a:hover, a[aria-current] { background: var(--card); }
+a[aria-current] { border-color: var(--border); }
+
+@media (max-width: 44rem) {
+  a { grid-template-columns: minmax(0, 1fr); }
+}
