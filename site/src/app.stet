@@ -1,5 +1,6 @@
 // Importing a screen gives it its address.
 import calls { CallError }
+import ./gallery
 import ./layout { Layout }
 import ./measure
 import ./results

@@ -17,6 +17,9 @@ pub view Layout(children: view()) {
         <a href="/results" aria-current={if @section == "results" { "page" }}>
           "Results"
         </a>
+        <a href="/gallery" aria-current={if @section == "gallery" { "page" }}>
+          "Gallery"
+        </a>
       </nav>
     </header>
     <main>children()</main>

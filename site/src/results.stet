@@ -59,6 +59,9 @@ view Summary(solid: Solid, outcome: Verdict) {
       <p class="lead">{wording.explanation(outcome, solid)}</p>
       <p class="muted">{wording.advice(outcome)}</p>
       <div class="row">
+        if outcome is :balanced(_) {
+          <a class="button primary" href="/gallery">"See your gallery"</a>
+        }
         <a class="button" href="/?solid={solid.name}">"Measure again"</a>
       </div>
     </div>

@@ -2,6 +2,7 @@
 import ./drawing { nearest_eye }
 import ./reading { Hint, full_strength, hinted_reading }
 import ./solids { Solid }
+import ./tuning { Tuning }
 import ./verdict { Verdict }
 
 // One run can't tell a balance that's this close to 0 from having no favorite.
@@ -62,5 +63,15 @@ pub fn advice(verdict: Verdict) -> Text {
       + "other reading, and try to keep it as you let go."
     :backward => "Were the keys swapped? The left one is for amber, and the right one for blue."
     :undecided => "Keep a key held down for as long as its face seems nearer. Taps aren’t enough."
+  }
+}
+
+pub fn caption(tuned: Tuning) -> Text {
+  match tuned {
+    :own(0) => "Balanced with no hint"
+    :own(hint) => "Balanced at {hint_text(hint)}"
+    :borrowed(hint, from) => "A guess from your {from.name}: {hint_text(hint)}"
+    :not_found => "No balance point found, so no hint"
+    :untried => "Not measured, so no hint"
   }
 }
