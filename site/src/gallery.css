@@ -21,7 +21,7 @@ li {
   background: var(--card);
 }
 
-li > :global(:first-child) { grid-column: 1 / -1; justify-self: center; width: min(100%, 19rem); }
+.look { padding: 0; cursor: zoom-in; grid-column: 1 / -1; justify-self: center; width: min(100%, 19rem); }
 .caption { grid-column: 1 / -1; font-size: 0.9rem; }
 .own { border-color: #3a4252; }
 .own .caption { color: var(--foreground); }

@@ -1,4 +1,4 @@
-import test_tabs { css, role }
+import test_tabs { css, role, wait }
 import ./samples { always_amber, balanced_at }
 import ./viewer { open, open_after, shows_cube_with }
 
@@ -47,4 +47,44 @@ test "a borrowed hint is drawn too, until the hints are switched off" {
 
 test "a run with no balance point doesn't make the gallery call itself balanced" {
   expect open_after([(:cube, always_amber())], "/gallery").is_visible("Not balanced for you yet")
+}
+
+test "the solids spin, and come back to rest" {
+  tab = open("/gallery")
+  tab.click("Spin")
+  wait(1s)
+  expect not shows_cube_with(tab, cube(), 0)
+  tab.click("Spin")
+  expect shows_cube_with(tab, cube(), 0)
+}
+
+test "a close-up's slider changes its own drawing, and not the balance" {
+  tab = open_after([(:cube, balanced_at(40))], "/gallery")
+  close_up = role(:img, "The cube, close up")
+  tab.click("Look closer at the cube")
+  wait(1s)
+  expect shows_cube_with(tab, close_up, 40)
+  tab.type("Hint", "-20")
+  expect tab.is_visible("Cube, 20% toward amber") and tab.has_text(role(:dialog), "1.0 m away")
+  expect shows_cube_with(tab, close_up, -20)
+  tab.click("Reset")
+  expect tab.value("Hint") == "40"
+  tab.type("Hint", "90")
+  tab.press("escape")
+  expect shows_cube_with(tab, cube(), 40)
+}
+
+test "a hint that's slid back to nothing leaves the same pixels, whichever side it came from" {
+  tab = open("/gallery")
+  close_up = role(:img, "The cube, close up")
+  tab.click("Look closer at the cube")
+  wait(1s)
+  side = tab.bounding_box(close_up).width
+  rows = ["-100", "100"].map(start => {
+    tab.type("Hint", start)
+    tab.type("Hint", "0")
+    List.filled_by(100, i => tab.color_at(close_up, side * F64(i) / 100.0, side * 0.36))
+  })
+
+  expect rows[0] == rows[1] and rows[0].any(color => color.r > 150)
 }

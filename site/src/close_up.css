@@ -1,0 +1,14 @@
+.close-up { width: min(42rem, 100vw - 1.5rem); max-width: none; }
+.body { display: grid; grid-template-columns: minmax(0, 1fr); gap: 0.75rem; }
+header { display: flex; align-items: center; justify-content: space-between; }
+h2 { font-size: clamp(1.1rem, 4vw, 1.6rem); }
+.stage { justify-self: center; width: min(100%, max(12rem, 100svh - 20rem)); }
+.slider { display: flex; align-items: center; gap: 0.75rem; }
+input { flex: 1; min-width: 0; }
+
+/* The dialog mustn't change its size under a slider that's being dragged. */
+p { min-height: 2lh; font-size: 0.9rem; text-align: center; }
+
+@media (max-width: 30rem) {
+  p { min-height: 3lh; }
+}
