@@ -10,11 +10,15 @@
   --card: light-dark(white, #131821);
   --popover: light-dark(white, #131821);
   --radius: 0.75rem;
+  --rule: #3a4252;
+
+  /* These are the hues in paint.stet. */
+  --amber: oklch(0.77 0.14 70);
+  --blue: oklch(0.77 0.13 240);
 }
 
-/* These are the hues in paint.stet. */
-.amber { --tone: oklch(0.77 0.14 70); }
-.blue { --tone: oklch(0.77 0.13 240); }
+.amber { --tone: var(--amber); }
+.blue { --tone: var(--blue); }
 .undecided { --tone: oklch(0.5 0.015 260); }
 b.amber, b.blue { color: var(--tone); }
 
@@ -27,7 +31,7 @@ canvas { display: block; width: 100%; height: auto; }
 
 /* What the two charts share. */
 .chart { display: block; width: 100%; overflow: visible; }
-.chart .axis { stroke: #3a4252; }
+.chart .axis { stroke: var(--rule); }
 .chart .balance { stroke: var(--foreground); stroke-dasharray: 5 5; }
 
 /* Each label has no width of its own, so that they're evenly spaced whatever they say. */

@@ -4,10 +4,18 @@ header { display: flex; align-items: center; justify-content: space-between; }
 h2 { font-size: clamp(1.1rem, 4vw, 1.6rem); }
 .stage { justify-self: center; width: min(100%, max(12rem, 100svh - 20rem)); }
 .slider { display: flex; align-items: center; gap: 0.75rem; }
-input { flex: 1; min-width: 0; }
+
+input {
+  flex: 1;
+  min-width: 0;
+  height: 2rem;
+  appearance: none;
+  accent-color: var(--foreground);
+  background: linear-gradient(90deg, var(--amber), var(--rule), var(--blue)) center / 100% 4px no-repeat;
+}
 
 /* The dialog mustn't change its size under a slider that's being dragged. */
-p { min-height: 2lh; font-size: 0.9rem; text-align: center; }
+p { min-height: 2lh; font-size: 0.9rem; text-align: center; text-wrap: balance; }
 
 @media (max-width: 30rem) {
   p { min-height: 3lh; }

@@ -23,5 +23,5 @@ li {
 
 .look { padding: 0; cursor: zoom-in; grid-column: 1 / -1; justify-self: center; width: min(100%, 19rem); }
 .caption { grid-column: 1 / -1; font-size: 0.9rem; }
-.own { border-color: #3a4252; }
+.own { border-color: var(--rule); }
 .own .caption { color: var(--foreground); }

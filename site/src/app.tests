@@ -1,0 +1,45 @@
+import test_tabs { css, open_blank_tab }
+import ./samples { always_amber, balanced_at }
+import ./viewer { open, open_after }
+
+with test_tabs
+
+test "every screen fits a phone" {
+  address = each("/", "/measure/dodecahedron", "/results", "/gallery")
+  tab = open_after([(:star, always_amber()), (:dodecahedron, balanced_at(-50))], address)
+  tab.resize(375, 667)
+  expect not tab.overflows_horizontally(css("html"))
+  if address == "/results" { expect tab.bounding_box(css("table")).width < 360.0 }
+}
+
+test "a run needs no scrolling, however the screen is held" {
+  (width, height) = each((375, 667), (800, 370), (1280, 600))
+  tab = open("/measure/cube")
+  tab.resize(width, height)
+  last = tab.bounding_box("Pause")
+  expect last.y + last.height <= F64(height)
+}
+
+test "an address with no such solid leads back to the start" {
+  tab = open("/measure/teapot")
+  tab.click("Back to the cube")
+  expect tab.is_visible("Which face is nearer?")
+}
+
+test "a saved run that's incomplete isn't reported" {
+  tab = open_blank_tab()
+  tab.store(
+    :local,
+    "history",
+    `{"sessions":[{"id":1,"solid":"cube","ended":"2027-01-01T00:00:00Z","trials":[]}]}`,
+  )
+  tab.visit("/results")
+  expect tab.is_visible("No results yet")
+}
+
+test "random use doesn't break the page" {
+  set_time_limit(120s)
+  tab = open_after([(:cube, balanced_at(20))], each("/", "/results", "/gallery"))
+  tab.set_frame_rate(4)
+  expect tab.run_random_steps(40) succeeds
+}
