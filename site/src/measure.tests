@@ -72,3 +72,12 @@ test "leaving the tab pauses the run, and forgets the key that was down" {
   tab.press("escape")
   expect ribbon(tab) == ["amber 2.0", "blue 1.0"]
 }
+
+test "a browser's shortcut isn't an answer, and Command pauses the run" {
+  tab = open("/measure/cube")
+  tab.press("ctrl+j")
+  expect tab.is_disabled("Pause")
+  hold(tab, "f", 1s)
+  tab.key_down("meta")
+  expect tab.is_visible("Paused") and ribbon(tab) == ["amber 1.0"]
+}

@@ -72,3 +72,13 @@ test "two fingers are followed apart, and an interrupted touch lets go" {
   tab.cancel_touch()
   expect revealed(tab) is none
 }
+
+test "where an amber wire crosses a blue one, neither covers the other" {
+  tab = open_tab("/")
+  cube = role(:img, "A wire cube")
+  side = tab.bounding_box(cube).width
+  for (x, y) in [(0.377, 0.33), (0.623, 0.67)] {
+    color = tab.color_at(cube, x * side, y * side)
+    expect color.r > 200 and color.b > 200
+  }
+}
