@@ -1,17 +1,7 @@
 import test_tabs { BrowserTab, css, role, wait }
-import ./viewer { hold, open, shows_cube_with }
+import ./viewer { hold, open, ribbon, shows_cube_with }
 
 with test_tabs
-
-// Each piece of the ribbon, with how many seconds its width stands for.
-fn ribbon(tab: BrowserTab) -> List<Text> {
-  whole = tab.bounding_box(css(".ribbon")).width
-  List.filled_by(tab.count(css(".ribbon span")), i => {
-    piece = css(".ribbon span:nth-child({i + 1})")
-    (answer, _) = (tab.attribute(piece, "class") else "").cut(' ')
-    "{answer} {(80.0 * tab.bounding_box(piece).width / whole).to_fixed(1)}"
-  })
-}
 
 test "the clock waits for the first key" {
   tab = open("/")

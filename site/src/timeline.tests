@@ -1,8 +1,15 @@
 import test_tabs { css }
 import ./samples { always_amber, balanced_at }
-import ./viewer { open_after }
+import ./viewer { open_after, ribbon }
 
 with test_tabs
+
+test "the strip has the answers in the order that they were given" {
+  tab = open_after([(:cube, balanced_at(30))], "/results")
+  pieces = ribbon(tab, inside: each(".timeline", ".runs"))
+  expect pieces[..4] == ["amber 6.0", "blue 1.5", "undecided 0.5", "amber 1.5"]
+  expect pieces.size == 18 and pieces[17] == "undecided 8.0"
+}
 
 test "there's a dot at the time of each flip" {
   tab = open_after([(:cube, balanced_at(30))], "/results")

@@ -1,6 +1,6 @@
 // Steps that the page tests share.
 import json
-import test_tabs { BrowserTab, open_blank_tab, open_tab, wait }
+import test_tabs { BrowserTab, css, open_blank_tab, open_tab, wait }
 import ./sessions { History, WholeRun }
 import ./solids { Solid }
 
@@ -38,4 +38,14 @@ pub fn shows_cube_with(tab: BrowserTab, canvas: Str, hint: Int) -> Bool {
 
   // This amber's red is 209 at a lightness of 0.7, and rises by about 3.9 for each hundredth.
   F64(color.r).is_near(min(209.0 + 390.0 * 0.3 * lift, 255.0), 6.0)
+}
+
+// Each piece of a ribbon, with how many seconds its width stands for.
+pub fn ribbon(tab: BrowserTab, inside: Str = ".progress") -> List<Text> {
+  whole = tab.bounding_box(css("{inside} .ribbon")).width
+  List.filled_by(tab.count(css("{inside} .ribbon span")), i => {
+    piece = css("{inside} .ribbon span:nth-child({i + 1})")
+    (answer, _) = (tab.attribute(piece, "class") else "").cut(' ')
+    "{answer} {(80.0 * tab.bounding_box(piece).width / whole).to_fixed(1)}"
+  })
 }

@@ -1,4 +1,4 @@
-import test_tabs { BrowserTab, css, open_tab, role }
+import test_tabs { BrowserTab, css, open_tab, role, wait }
 
 with test_tabs
 
@@ -13,8 +13,10 @@ test "the cube's amber face is on the left, and its blue face on the right" {
 
 test "choosing a solid changes the picture and what will be measured" {
   tab = open_tab("/")
+  side = tab.bounding_box(role(:img, "A wire cube")).width
+  expect tab.color_at(role(:img, "A wire cube"), 0.16 * side, 0.7 * side).a == 255
   tab.click("Star")
-  expect tab.is_visible(role(:img, "A wire star"))
+  expect tab.color_at(role(:img, "A wire star"), 0.16 * side, 0.7 * side).a == 0
   expect tab.attribute("Measure me on the star", "href") == "/measure/star"
 }
 
@@ -33,6 +35,18 @@ test "one key reveals its reading, and both or neither reveal nothing" {
   expect revealed(tab) == "With blue in front"
   tab.key_up("j")
   expect revealed(tab) is none
+}
+
+test "a key's own picture, and what it reveals, have that key's face in front" {
+  (key, face) = each(("left", "amber"), ("right", "blue"))
+  tab = open_tab("/")
+  tab.key_down(key)
+  wait(1s)
+  for canvas in [css(".key.{face} canvas"), css(".reveal.shown canvas")] {
+    middle = tab.bounding_box(canvas).width / 2.0
+    color = tab.color_at(canvas, middle, middle)
+    expect (if face == "amber" { color.r - color.b } else { color.b - color.r }) > 100
+  }
 }
 
 test "a reading stays held until the last of its keys is let go" {
