@@ -1,6 +1,6 @@
 // The two keys that the viewer holds, on the keyboard or on the screen.
 import browser
-import ./reading { Reading }
+import ./reading { Reading, answer_of }
 
 // Each key and finger is followed by itself, so that lifting one doesn't cancel another.
 type Control = key(code: Text) | pointer(id: Int)
@@ -9,16 +9,6 @@ table reading_for(key: Str) -> Reading? {
   "ArrowLeft" or "f" or "F"  => :amber
   "ArrowRight" or "j" or "J" => :blue
   else                       => none
-}
-
-// Holding both is as undecided as holding neither.
-fn answer_of(held: [Reading]) -> Reading? {
-  claim every reading: Reading {
-    (result == reading) == (held.has(reading) and not held.has(reading.other()))
-  }
-
-  first = try held.first()
-  if held.has(first.other()) { none } else { first }
 }
 
 // A button for each reading. `on.answer` is sent whenever a key goes down or up, and `on.away` when

@@ -25,3 +25,13 @@ pub type Hint = Int where -full_strength <= it <= full_strength
 pub fn hinted_reading(hint: Hint) -> Reading {
   if hint > 0 { :blue } else { :amber }
 }
+
+// Holding both readings' keys is as undecided as holding neither.
+pub fn answer_of(held: [Reading]) -> Reading? {
+  claim every reading: Reading {
+    (result == reading) == (held.has(reading) and not held.has(reading.other()))
+  }
+
+  first = try held.first()
+  if held.has(first.other()) { none } else { first }
+}
