@@ -37,7 +37,7 @@ view Gallery() at "/gallery" in Layout {
           if @has_hints { "Balanced for you" } else { "Without your hints" }
         </h1>
         <p class="muted">
-          "A solid that you’ve measured leans against your favorite just enough to make both "
+          "Where you’ve found a balance, the solid has just enough of a hint to make both "
           "readings equally likely. Those that you haven’t tried borrow your latest balance."
         </p>
       } else {
@@ -46,7 +46,7 @@ view Gallery() at "/gallery" in Layout {
           "These have no depth hints at all. Find your balance point on one, and they’ll be redrawn for you."
         </p>
       }
-      <p class="muted">"Open one to set its hint by hand."</p>
+      <p class="muted">"Open one to try other hints by hand."</p>
     </div>
     <div class="row">
       if @is_personal {

@@ -11,7 +11,7 @@ fn with_two_runs() -> BrowserTab {
 test "the newest run is first and open, and a click opens another" {
   tab = with_two_runs()
   expect tab.texts(css(".finding")) == ["Cube, no balance point", "Tent, 20% toward amber"]
-  expect tab.texts(css("h1")) == ["Amber never gave way."]
+  expect tab.texts(css("h1")) == ["Amber stayed your favorite."]
   tab.click(css(".runs a", showing: "Tent"))
   expect tab.texts(css("h1")) == ["You favor blue. A hint of 20% evens it out."]
   expect tab.bounding_box(css("h1")).y > 0.0
@@ -27,7 +27,7 @@ test "a run is deleted only once that's confirmed" {
   expect tab.count(css(".finding")) == 2
   tab.click("Delete run 1")
   tab.click("Delete")
-  expect tab.texts(css("h1")) == ["Amber never gave way."]
+  expect tab.texts(css("h1")) == ["Amber stayed your favorite."]
   tab.click("Delete run 2")
   tab.click("Delete")
   tab.reload()
@@ -40,7 +40,7 @@ test "two tabs that finish together both keep their runs" {
   first.key_down("left")
   second.key_down("right")
   wait(82s)
-  expect first.texts(css("h1")) == ["Amber never gave way."]
-  expect second.texts(css("h1")) == ["Blue never gave way."]
+  expect first.texts(css("h1")) == ["Amber stayed your favorite."]
+  expect second.texts(css("h1")) == ["Blue stayed your favorite."]
   expect first.count(css(".finding")) == 2
 }

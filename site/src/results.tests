@@ -29,7 +29,7 @@ test "a viewer who never flips gets no balance point" {
   hold(tab, "right", 80500ms)
   expect tab.is_visible("Done. You can let go.")
   hold(tab, "left", 2s)
-  expect tab.texts(css("h1")) == ["Blue never gave way."]
+  expect tab.texts(css("h1")) == ["Blue stayed your favorite."]
   expect tab.texts(css(".stats dd")) == ["0", "0.0 s", "80.0 s", "0.0 s"]
   expect tab.texts(css(".summary figcaption")) == ["Star, no hint"]
 }

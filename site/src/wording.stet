@@ -36,7 +36,7 @@ pub fn headline(verdict: Verdict) -> Text {
       favorite = hinted_reading(found.center).other()
       "You favor {favorite.name}. A hint of {found.center.abs()}% evens it out."
     }
-    :one_sided(favorite) => "{favorite.title} never gave way."
+    :one_sided(favorite) => "{favorite.title} stayed your favorite."
     :backward => "You went against the hints."
     :undecided => "Neither face won."
   }
@@ -48,8 +48,8 @@ pub fn explanation(verdict: Verdict, solid: Solid) -> Text {
       + "seem nearer half the time. {perspective(solid, found.center)}"
     :one_sided(favorite) => "There’s no balance point, because you didn’t favor "
       + "{favorite.other().name} at any setting."
-    :backward => "There’s no balance point, because the further the hints leaned toward one face, "
-      + "the more you chose the other."
+    :backward => "There’s no balance point, because when the hints moved toward one face, "
+      + "your favorite changed to the other."
     :undecided => "There’s no balance point, because you didn’t favor either face at any setting."
   }
 }
