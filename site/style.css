@@ -27,6 +27,7 @@ h1, h2, h3 { font-family: var(--font-heading); font-weight: 400; letter-spacing:
 h1 { font-size: clamp(2rem, 4.5vw, 3.1rem); line-height: 1.05; }
 h2 { font-size: 1.6rem; }
 .lead { font-size: 1.2rem; line-height: 1.5; }
+.empty { gap: 1rem; padding-block: 22vh; }
 canvas { display: block; width: 100%; height: auto; }
 
 /* What the two charts share. */
