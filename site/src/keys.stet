@@ -11,14 +11,15 @@ table reading_for(key: Str) -> Reading? {
   else                       => none
 }
 
-// A button for each reading. `on.answer` is sent whenever a key goes down or up, and `on.away` when
-// the page can no longer tell what's held.
-pub view Keys(picture: view(Reading) = view(_) {}, on.answer: Reading?, on.away) {
+// A button for each reading. `on.answer` is sent whenever a key goes down or up, and then
+// `on.press` if it went down. `on.away` is sent when the page can no longer tell what's held.
+pub view Keys(picture: view(Reading) = view(_) {}, on.answer: Reading?, on.press, on.away) {
   var held = Map<Control, Reading>()
 
   fn hold(control: Control, reading: Reading) {
     @held[control] = reading
     on.answer(answer_of(@held.values()))
+    on.press()
   }
 
   fn release(control: Control) {

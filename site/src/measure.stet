@@ -64,7 +64,11 @@ view Measure(solid: Solid) at "/measure/{solid}" in Layout {
     <div class="stage">
       <Picture solid={solid} hint={@watch.run.shown_hint()} aria-label="A wire {solid.name}"/>
     </div>
-    <Keys on.answer={@watch.answer(value, now())} on.away={@watch.pause(now())}/>
+    <Keys
+      on.answer={@watch.answer(value, now())}
+      on.press={@watch.start(now())}
+      on.away={@watch.pause(now())}
+    />
     <div class="progress">
       <Ribbon spans={@spans} whole_ms={run_ms}/>
       <p class="muted count">

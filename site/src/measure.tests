@@ -49,6 +49,30 @@ test "a pause lasts until a key is pressed afresh" {
   expect ribbon(tab) == ["amber 2.0", "blue 1.0"]
 }
 
+test "letting go of one of two keys doesn't end a pause" {
+  tab = open("/measure/cube")
+  tab.key_down("left")
+  wait(2s)
+  tab.key_down("right")
+  wait(1s)
+  tab.press("escape")
+  tab.key_up("left")
+  wait(2s)
+  expect tab.is_visible("Paused") and ribbon(tab) == ["amber 2.0", "undecided 1.0"]
+}
+
+test "a fresh press ends a pause, even if the other key is still down" {
+  tab = open("/measure/cube")
+  tab.key_down("left")
+  wait(2s)
+  tab.press("escape")
+  wait(2s)
+  hold(tab, "right", 500ms)
+  wait(1s)
+  tab.press("escape")
+  expect ribbon(tab) == ["amber 2.0", "undecided 0.5", "amber 1.0"]
+}
+
 test "leaving the tab pauses the run, and forgets the key that was down" {
   tab = open("/measure/cube")
   tab.key_down("left")

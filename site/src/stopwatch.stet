@@ -33,11 +33,16 @@ pub fn Stopwatch.tick(edit self, now: Size) {
   }
 }
 
-// Choosing a reading also starts the clock, so no time passes before the viewer is ready.
 pub fn Stopwatch.answer(edit self, seen: Reading?, now: Size) {
   @tick(now)
   @seen = seen
-  if seen is not none { @counted_until = now }
+}
+
+// Begins the run, or ends a pause. A new answer can't do that, since letting go of one of two keys
+// gives one too, and doesn't mean that the viewer is ready.
+pub fn Stopwatch.start(edit self, now: Size) {
+  @tick(now)
+  @counted_until = now
 }
 
 pub fn Stopwatch.pause(edit self, now: Size) {
