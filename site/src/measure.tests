@@ -87,6 +87,43 @@ test "leaving the tab pauses the run, and forgets the key that was down" {
   expect ribbon(tab) == ["amber 2.0", "blue 1.0"]
 }
 
+// Tabbing past the page's last control takes the focus out of the window, which stays in sight.
+fn blur_window(tab: BrowserTab) { tab.press_in("Pause", "tab") }
+
+test "a window that loses the focus pauses the run, and forgets the key that was down" {
+  tab = open("/measure/cube")
+  tab.key_down("left")
+  wait(2100ms)
+  blur_window(tab)
+  wait(2s)
+  expect tab.is_visible("Paused") and tab.attribute("Amber is nearer", "aria-pressed") == "false"
+  tab.click(role(:img, "A wire cube"))
+  wait(1s)
+  expect tab.is_visible("Paused")
+  hold(tab, "right", 1s)
+  tab.press("escape")
+  expect ribbon(tab) == ["amber 2.1", "blue 1.0"]
+}
+
+test "moving the focus within the page doesn't pause the run" {
+  tab = open("/measure/cube")
+  tab.key_down("left")
+  tab.press_in("Amber is nearer", "tab")
+  wait(1s)
+  tab.press("escape")
+  expect ribbon(tab) == ["amber 1.0"]
+}
+
+// `hide` also takes the focus, which pauses the run by itself, so this sends the event alone.
+test "a change of visibility pauses the run, even with no loss of focus" {
+  tab = open("/measure/cube")
+  tab.key_down("right")
+  wait(1s)
+  tab.fire_event(css("html"), "visibilitychange")
+  wait(1s)
+  expect tab.is_visible("Paused") and ribbon(tab) == ["blue 1.0"]
+}
+
 test "a browser's shortcut isn't an answer, and Command pauses the run" {
   tab = open("/measure/cube")
   tab.press("ctrl+j")
