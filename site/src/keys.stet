@@ -61,6 +61,7 @@ pub view Keys(picture: view(Reading) = view(_) {}, on.answer: Reading?, on.press
         on.pointercancel={release(:pointer(event.id))}
         on.contextmenu.prevent={}
         on.keydown={
+          if event.ctrl or event.alt or event.meta { return }
           if (event.key is " " | "Enter") and not event.repeat { hold(:key(event.code), reading) }
         }
       >

@@ -132,3 +132,11 @@ test "a browser's shortcut isn't an answer, and Command pauses the run" {
   tab.key_down("meta")
   expect tab.is_visible("Paused") and ribbon(tab) == ["amber 1.0"]
 }
+
+test "a shortcut doesn't hold the button that has the focus" {
+  tab = open("/measure/cube")
+  tab.press_in("Blue is nearer", each("alt+space", "ctrl+enter", "meta+space"))
+  expect tab.is_disabled("Pause")
+  tab.press("enter")
+  expect tab.is_enabled("Pause")
+}
