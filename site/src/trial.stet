@@ -12,11 +12,36 @@ pub data Span { seen: Reading?, ms: SpanLength }
 pub data Trial { hint: Hint, spans: List<Span> } where length(spans) == trial_ms
 pub Trial is Json
 
-pub fn length(spans: [Span]) -> Int { spans.sum(span => Int(span.ms)) }
+// What the claims take spans to mean: a list with one answer for each millisecond. These three are
+// kept apart from the code that they check.
+pub spec fn each_ms(spans: [Span]) -> [Reading?] {
+  spans.flat_map(span => held_for(span.seen, span.ms))
+}
+
+pub spec fn held_for(seen: Reading?, ms: Int) -> [Reading?] {
+  claim result.size == max(ms, 0)
+  claim every wanted: Reading? {
+    result.count(answer => answer == wanted) == (if wanted == seen { result.size } else { 0 })
+  }
+
+  range_list(0, ms).map(_ => seen)
+}
+
+pub spec fn ms_toward(trials: [Trial], seen: Reading?) -> Int {
+  trials.sum(trial => each_ms(trial.spans).count(answer => answer == seen))
+}
+
+pub fn length(spans: [Span]) -> Int {
+  claim result == each_ms(spans).size
+
+  spans.sum(span => Int(span.ms))
+}
 
 pub fn spans_of(trials: [Trial]) -> List<Span> { trials.flat_map(trial => trial.spans) }
 
 pub fn time_seen(spans: [Span], seen: Reading?) -> Int {
+  claim result == each_ms(spans).count(answer => answer == seen)
+
   spans.sum(span => if span.seen == seen { Int(span.ms) } else { 0 })
 }
 
@@ -29,7 +54,12 @@ pub fn Tally.time(self, reading: Reading) -> Int {
 
 pub fn tally(trials: [Trial]) -> Tally {
   // Every millisecond counts toward exactly one of the three.
-  claim result.amber + result.blue + result.undecided == trials.size * trial_ms
+  claim result.amber + result.blue + result.undecided == trials.size * 8000
+
+  // That one is the answer that was recorded for it.
+  claim result.amber == ms_toward(trials, :amber)
+  claim result.blue == ms_toward(trials, :blue)
+  claim result.undecided == ms_toward(trials, none)
 
   proof trials_add_up(trials)
   Tally {
