@@ -1,7 +1,7 @@
 // A run is ten trials, one straight after another. This shares out the time among them.
 import ./reading { Hint, Reading }
 import ./schedule { next_hint }
-import ./trial { Span, SpanLength, Trial, length, spans_of, trial_ms }
+import ./trial { Span, SpanLength, Trial, each_ms, held_for, length, spans_of, trial_ms }
 
 pub const trial_count = 10
 pub const run_ms = trial_count * trial_ms
@@ -39,6 +39,37 @@ spec fn counted_in(spans: [Span], seen: Reading?) -> Int {
   spans.sum(span => if span.seen == seen { Int(span.ms) } else { 0 })
 }
 
+// The answer at each millisecond so far of the trial that has this index, counting from 0.
+pub spec fn answers_in(run: Run, index: Int) -> [Reading?] {
+  if 0 <= index < run.finished.size { return each_ms(run.finished[index].spans) }
+  if index == run.finished.size { each_ms(run.spans) } else { [] }
+}
+
+// The hint of each trial that has begun.
+pub spec fn hint_of(run: Run, index: Int) -> Hint? {
+  if 0 <= index < run.finished.size { return run.finished[index].hint }
+  if index == run.finished.size { run.hint } else { none }
+}
+
+// How much of the run's time from `from` until `to` lies in that trial's own eight seconds.
+spec fn share_of(index: Int, from: Int, to: Int) -> Int {
+  max(min(to, 8000 * (index + 1)) - max(from, 8000 * index), 0)
+}
+
+// Whether `later` is `earlier` with `ms` more of one answer. Each trial keeps its hint and the
+// answers that it had, in order, and gains just the new milliseconds that passed during it.
+pub spec fn has_gained(earlier: Run, later: Run, seen: Reading?, ms: Int) -> Bool {
+  from = earlier.elapsed()
+  later.elapsed() == min(from + ms, 80_000)
+    and (every index in 0..10 {
+      answers_in(later, index)
+        == answers_in(earlier, index) + held_for(seen, share_of(index, from, from + ms))
+    })
+    and (every index in 0..=earlier.finished.size {
+      hint_of(later, index) == hint_of(earlier, index)
+    })
+}
+
 // Records that the answer has been `seen` for the last `ms` milliseconds. Whatever doesn't fit in
 // this trial goes into the next.
 pub fn Run.record(edit self, seen: Reading?, ms: Size) {
@@ -50,8 +81,12 @@ pub fn Run.record(edit self, seen: Reading?, ms: Size) {
     counted(self, answer) == counted(old self, answer) + (if answer == seen { passed } else { 0 })
   }
 
+  // It stays with the trial and the hint at which it passed.
+  claim has_gained(old self, self, seen, ms)
+
   var left = min(ms, run_ms - @elapsed())
   while left > 0 {
+    invariant has_gained(old self, self, seen, passed - left)
     invariant left >= 0 and @elapsed() + left == old @elapsed() + passed
     invariant every answer: Reading? {
       counted(self, answer)
@@ -67,6 +102,7 @@ pub fn Run.record(edit self, seen: Reading?, ms: Size) {
 fn Run.record_in_trial(edit self, seen: Reading?, ms: SpanLength) {
   proved require length(@spans) + ms <= trial_ms and @elapsed() + ms <= run_ms
   claim @elapsed() == old @elapsed() + ms
+  claim has_gained(old self, self, seen, ms)
   claim every answer: Reading? {
     counted(self, answer) == counted(old self, answer) + (if answer == seen { ms } else { 0 })
   }
@@ -86,6 +122,7 @@ fn Run.record_in_trial(edit self, seen: Reading?, ms: SpanLength) {
 fn extended(spans: [Span], seen: Reading?, ms: SpanLength) -> List<Span> {
   proved require length(spans) + ms <= trial_ms
   claim length(result) == length(spans) + ms
+  claim each_ms(result) == each_ms(spans) + held_for(seen, ms)
   claim every answer: Reading? {
     counted_in(result, answer) == counted_in(spans, answer) + (if answer == seen { ms } else { 0 })
   }
