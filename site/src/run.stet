@@ -16,15 +16,33 @@ pub type Run {
   claim length(@spans) < trial_ms
   claim @finished.size * trial_ms + length(@spans) <= run_ms
 
-pub fn Run.new() -> Run { Run { finished: [], hint: next_hint([]), spans: [] } }
+pub fn Run.new() -> Run {
+  claim result.elapsed() == 0 and result.hint == 0
 
-pub fn Run.elapsed(self) -> Int { @finished.size * trial_ms + length(@spans) }
+  Run { finished: [], hint: next_hint([]), spans: [] }
+}
 
-pub fn Run.is_over(self) -> Bool { @finished.size == trial_count }
+pub fn Run.elapsed(self) -> Int {
+  claim result == 8000 * @finished.size + each_ms(@spans).size
+
+  @finished.size * trial_ms + length(@spans)
+}
+
+pub fn Run.is_over(self) -> Bool {
+  claim result == (@elapsed() == 80_000)
+
+  @finished.size == trial_count
+}
 
 // The hint to draw. A jump would catch the eye and cause a flip by itself, so each trial glides
 // from the last one's hint to its own.
 pub fn Run.shown_hint(self) -> Hint {
+  // Outside that half second, the viewer is shown the hint that their time is recorded under.
+  claim if @finished.is_empty() or @elapsed() % 8000 >= 500 { result == @hint }
+  claim if @finished.last() is some(last) {
+    min(last.hint, @hint) <= result <= max(last.hint, @hint)
+  }
+
   previous = @finished.last() else return @hint
   previous.hint + (@hint - previous.hint) * min(length(@spans), glide_ms) / glide_ms
 }
