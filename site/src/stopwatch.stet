@@ -1,6 +1,6 @@
 // Turns the moments at which answers change into a run's time. A moment is in milliseconds.
 import ./reading { Reading }
-import ./run { Run, run_ms }
+import ./run { Run, has_gained, run_ms }
 
 // If the page hasn't run for longer than this, the device was asleep and nobody was looking.
 const longest_gap = 3000
@@ -12,11 +12,32 @@ pub type Stopwatch {
   pub readonly counted_until: Size?,
 }
 
-pub fn Stopwatch.new() -> Stopwatch { Stopwatch { run: Run(), seen: none, counted_until: none } }
+pub fn Stopwatch.new() -> Stopwatch {
+  claim result.run.elapsed() == 0 and result.seen is none and result.counted_until is none
+
+  Stopwatch { run: Run(), seen: none, counted_until: none }
+}
 
 pub fn Stopwatch.is_running(self) -> Bool { @counted_until is not none }
 
+// The time since the last call. It's none if the clock is stopped, went backward or slept.
+spec fn uncounted(watch: Stopwatch, now: Int) -> Int? {
+  last = try watch.counted_until
+  if last <= now <= last + 3000 { now - last } else { none }
+}
+
+// Whether that time has gone to the answer that was held during it, which is the earlier one.
+// If there's no such time, the run hasn't changed at all.
+spec fn has_caught_up(earlier: Stopwatch, later: Stopwatch, now: Int) -> Bool {
+  match uncounted(earlier, now) {
+    some(ms) => has_gained(earlier.run, later.run, earlier.seen, ms)
+    none => identical(later.run, earlier.run)
+  }
+}
+
 pub fn Stopwatch.tick(edit self, now: Size) {
+  claim has_caught_up(old self, self, now) and @seen == old @seen
+
   // Each tick takes up exactly where the last one left off.
   claim if old @counted_until is some(last) and 0 <= now - last <= longest_gap {
     @counted_until == now and @run.elapsed() == min(old @run.elapsed() + now - last, run_ms)
@@ -34,6 +55,16 @@ pub fn Stopwatch.tick(edit self, now: Size) {
 }
 
 pub fn Stopwatch.answer(edit self, seen: Reading?, now: Size) {
+  // The time before the change goes to the old answer.
+  claim has_caught_up(old self, self, now) and @seen == seen
+
+  // An answer neither ends a pause nor stops a clock that's keeping time.
+  claim if uncounted(old self, now) is none {
+    @counted_until is none
+  } else {
+    @counted_until == now
+  }
+
   @tick(now)
   @seen = seen
 }
@@ -41,11 +72,18 @@ pub fn Stopwatch.answer(edit self, seen: Reading?, now: Size) {
 // Begins the run, or ends a pause. A new answer can't do that, since letting go of one of two keys
 // gives one too, and doesn't mean that the viewer is ready.
 pub fn Stopwatch.start(edit self, now: Size) {
+  // A pause counts toward nothing, and a clock that was already running loses no time.
+  claim has_caught_up(old self, self, now) and @seen == old @seen
+  claim @counted_until == now
+
   @tick(now)
   @counted_until = now
 }
 
 pub fn Stopwatch.pause(edit self, now: Size) {
+  claim has_caught_up(old self, self, now) and @seen == old @seen
+  claim @counted_until is none
+
   @tick(now)
   @counted_until = none
 }

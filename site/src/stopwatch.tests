@@ -39,3 +39,64 @@ test "a device that sleeps with a key down wakes up paused" {
   watch.tick(6001)
   expect spans(watch) == ["blue 3000"] and not watch.is_running()
 }
+
+test "a clock that goes backward pauses the run, and counts nothing twice" {
+  var watch = Stopwatch()
+  press(edit watch, :blue, 100)
+  watch.tick(200)
+  watch.tick(199)
+  watch.tick(300)
+  expect spans(watch) == ["blue 100"] and not watch.is_running()
+}
+
+type Call = tick | answer(Reading?) | start | pause
+type Gap = Int where 0 <= it <= 3001
+
+// Makes each call after its gap, and compares the run with a diary of every millisecond.
+fn expect_to_match_diary(calls: [(Gap, Call)]) -> Stopwatch {
+  var watch = Stopwatch(), now = 0
+  var diary = List<Reading?>(), is_looking = false
+  var held: Reading? = none
+  for (gap, call) in calls {
+    now += gap
+    if gap > 3000 { is_looking = false }
+    if is_looking { diary.grow_by(min(gap, 80_000 - diary.size), held) }
+
+    match call {
+      :tick => watch.tick(now)
+      :answer(seen) => watch.answer(seen, now)
+      :start => watch.start(now)
+      :pause => watch.pause(now)
+    }
+
+    if call is :answer(seen) { held = seen }
+    if call is :start | :pause { is_looking = call is :start }
+    expect watch.is_running() == is_looking
+  }
+
+  var found = List<Reading?>()
+  for span in watch.run.all_spans() { found.grow_by(span.ms, span.seen) }
+
+  expect found == diary
+  watch
+}
+
+test "any calls leave the run that a diary of every millisecond would" (calls: [(Gap, Call)]) {
+  _ = expect_to_match_diary(calls)
+}
+
+test "a whole run of changes, pauses and sleeps matches the diary" {
+  round: List<(Gap, Call)> = [
+    (40, :answer(:amber)),
+    (0, :start),
+    (3000, :tick),
+    (701, :answer(none)),
+    (13, :start),
+    (290, :pause),
+    (2000, :answer(:blue)),
+    (500, :start),
+    (1, :tick),
+    (3001, :answer(:amber)),
+  ]
+  expect expect_to_match_diary(List.filled(21, round).flatten()).run.is_over()
+}
