@@ -10,6 +10,8 @@ pub table Reading | title: Str {
 pub Reading is Json
 
 pub fn Reading.other(self) -> Reading {
+  claim result != self
+
   if self == :amber { :blue } else { :amber }
 }
 

@@ -4,13 +4,30 @@ import ./reading { Hint }
 import ./run { trial_count }
 import ./solids { Solid }
 import ./trial { Trial }
-import ./verdict { judge }
+import ./verdict { is_favored, judge }
 
 pub type WholeRun = List<Trial> where it.size == trial_count
 
 pub data Session { key id: Int, solid: Solid, ended: Moment, trials: WholeRun }
 
-pub fn Session.balance(self) -> Hint? { judge(@trials).balance() }
+pub fn Session.balance(self) -> Hint? {
+  // The rule holds of what the screens are given, and not only of the verdict behind it.
+  claim if result is some(hint) {
+    (any trial in @trials { trial.hint <= hint and is_favored(@trials, trial.hint, :amber) })
+      and (any trial in @trials { trial.hint >= hint and is_favored(@trials, trial.hint, :blue) })
+  }
+  claim if result is none {
+    every a in @trials {
+      every b in @trials {
+        if is_favored(@trials, a.hint, :amber) and is_favored(@trials, b.hint, :blue) {
+          b.hint < a.hint
+        }
+      }
+    }
+  }
+
+  judge(@trials).balance()
+}
 
 // The oldest session is first.
 pub data History { sessions: List<Session> = [], last_id: Int = 0 }

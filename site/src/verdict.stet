@@ -1,7 +1,7 @@
 // Decides whether some trials show a balance point, and where it is.
 import ./curve { Curve }
 import ./reading { Hint, Reading }
-import ./trial { Tally, Trial, tally, total_seen }
+import ./trial { Tally, Trial, ms_toward, tally }
 
 // A stray tap on a key doesn't make a favorite.
 pub const least_favor_ms = 1000
@@ -16,6 +16,9 @@ pub type Verdict =
   | undecided
 
 pub fn Verdict.balance(self) -> Hint? {
+  claim (result is not none) == (self is :balanced(_))
+  claim if self is :balanced(found) { result == found.center }
+
   if self is :balanced(found) { found.center } else { none }
 }
 
@@ -75,9 +78,9 @@ pub fn judge(trials: [Trial]) -> Verdict {
 }
 
 // What the claims mean by "favored", kept apart from the code that they check.
-spec fn is_favored(trials: [Trial], hint: Hint, winner: Reading) -> Bool {
+pub spec fn is_favored(trials: [Trial], hint: Hint, winner: Reading) -> Bool {
   loser = if winner == :blue { Reading.amber } else { Reading.blue }
   at_setting = trials.filter(trial => trial.hint == hint)
-  total_seen(at_setting, winner) >= 1000
-    and total_seen(at_setting, winner) > total_seen(at_setting, loser)
+  ms_toward(at_setting, winner) >= 1000
+    and ms_toward(at_setting, winner) > ms_toward(at_setting, loser)
 }
