@@ -24,6 +24,19 @@ A run is ten trials of eight seconds. The first has no hint. Hints then grow aga
 
 It's an estimate, and hasn't been checked on people. Nothing corrects for your reaction time, or for the half second in which each trial glides to its hint.
 
+How close it comes depends mostly on how strongly hints sway you. `run.tests` gives each of these made-up viewers 600 runs, with true balances from 70% toward amber to 80% toward blue. *Sway* is how many points of hint make them hold a reading 2.7 times as long.
+
+| Sway | Answers | Holds a reading for about | Runs that miss by eight points or more | Worst miss |
+|-|-|-|-|-|
+| 30 points | at once | 2.5 s | 1% | 12 points |
+| 30 points | 400 ms late | 2.5 s | 1% | 12 points |
+| 80 points | at once | 2.5 s | 33% | 55 points |
+| 80 points | 400 ms late | 3 s | 40% | 55 points |
+
+So a run is nearly always within eight points only for a strongly swayed viewer. It can also name a favorite that isn't there. Given a true balance of 0, the first viewer was told of one in 5 runs of 100, and the last in 52.
+
+These figures cover one simple model, whose viewers never hesitate, tire or press the wrong key, and feel each hint without its glide. People may do worse. Another model of the last viewer, which isn't in this project, missed by eight points or more about half the time.
+
 ## The rules that it keeps
 
 **With no hint, both readings give exactly the same drawing.** The two readings are a solid and its mirror image in depth.
@@ -39,7 +52,7 @@ It's an estimate, and hasn't been checked on people. Nothing corrects for your r
 **There's a balance point only if you've favored each reading at some setting.** You favored a reading if, over all the trials at one setting, you held it for longer than the other, and for at least a second.
 
 - Proved, in `verdict.stet`: there's a balance point exactly when amber was favored at one setting and blue at one further toward blue, and it lies within such a pair. In `tuning.stet`, each balance in the gallery comes from a run on the solid that it's credited to.
-- Only tested: where in that range the balance falls, and the choice of hints. For 60 made-up viewers, a run came within eight points of the true balance. The sum of each reading's time, which the claims share with the code, is tested too.
+- Only tested: where in that range the balance falls, and the choice of hints. The sum of each reading's time, which the claims share with the code, is tested too.
 
 What the screens show is only tested, by reading back their words, figures, charts and pixels. The proofs are about calls that return, and don't show that nothing panics.
 

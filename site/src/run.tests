@@ -1,5 +1,6 @@
 import random
-import ./verdict { judge }
+import ./verdict { Verdict, judge }
+import ./wording { headline }
 
 test "an answer that's held across the end of a trial is split between the two" {
   var run = Run()
@@ -44,22 +45,63 @@ test "a run matches a list with an entry for each millisecond" (answers: [(Readi
   expect found == expected
 }
 
-// A made-up viewer who holds each reading for about two and a half seconds at `balance`, and holds
-// a reading for longer as the hint moves its way.
-fn measure(balance: Int, seed: Int) -> Hint? {
+// A made-up viewer. At their balance they hold each reading for about `hold_ms`, and `sway` points
+// of hint its way make that 2.7 times as long. Their keys follow what they see `late_ms` later.
+data Viewer { hold_ms: F64 = 2500.0, sway: F64 = 30.0, late_ms: Int = 0 }
+
+const step_ms = 100
+const sluggish = Viewer { hold_ms: 3000.0, sway: 80.0, late_ms: 400 }
+
+fn measure(viewer: Viewer, balance: Int, seed: Int) -> Verdict {
   var rng = random.new(seed), run = Run(), seen = Reading.amber, patience = 1.0
+  var unreported = List<Reading?>()
+  unreported.grow_by(viewer.late_ms / step_ms, none)
   while not run.is_over() {
-    support = F64(run.hint - balance) / (if seen == :blue { 30.0 } else { -30.0 })
-    patience -= 0.04 / support.exp()
+    support = F64(run.hint - balance) / (if seen == :blue { viewer.sway } else { -viewer.sway })
+    patience -= F64(step_ms) / viewer.hold_ms / support.exp()
     if patience <= 0.0 { (seen, patience) = (seen.other(), 0.3 + 1.4 * rng.float()) }
-    run.record(seen, 100)
+    unreported.push(seen)
+    run.record(unreported.remove(0), step_ms)
   }
 
-  judge(run.finished).balance()
+  judge(run.finished)
 }
 
-test "a run finds a made-up viewer's balance to within eight points" {
+test "a run finds a prompt, strongly swayed viewer's balance to within eight points" {
   balance = each(-70, -30, 0, 12, 45, 80)
-  found = measure(balance, each(0..10)) else panic("no balance was found")
+  found = measure(Viewer {}, balance, each(0..10)).balance() else panic("no balance was found")
   expect (found - balance).abs() <= 8
+}
+
+// Of 600 runs, how many missed the true balance by eight points or more, and the worst miss.
+fn misses(viewer: Viewer) -> (Int, Int) {
+  var count = 0, worst = 0
+  for balance in [-70, -30, 0, 12, 45, 80] {
+    for seed in 0..100 {
+      found = measure(viewer, balance, seed).balance() else panic("no balance was found")
+      miss = (found - balance).abs()
+      if miss >= 8 { count += 1 }
+      worst = max(worst, miss)
+    }
+  }
+
+  (count, worst)
+}
+
+// README.md quotes the figures in these two tests, so change it with them.
+test "a run is less accurate for a viewer who is harder to sway" {
+  set_time_limit(120s)
+  (viewer, count, worst) = each(
+    (Viewer {}, 6, 12),
+    (Viewer { late_ms: 400 }, 6, 12),
+    (Viewer { sway: 80.0 }, 199, 55),
+    (sluggish, 240, 55),
+  )
+  expect misses(viewer) == (count, worst)
+}
+
+test "a viewer who has no favorite is sometimes told of one" {
+  (viewer, times) = each((Viewer {}, 5), (sluggish, 52))
+  told = List.filled_by(100, seed => headline(measure(viewer, 0, seed)))
+  expect told.count(words => words.starts_with("You favor")) == times
 }

@@ -5,7 +5,8 @@ import ./solids { Solid }
 import ./tuning { Tuning }
 import ./verdict { Verdict }
 
-// One run can't tell a balance that's this close to 0 from having no favorite.
+// One run can't tell a balance that's this close to 0 from having no favorite. If hints sway the
+// viewer only weakly, it often can't tell one that's further out either (see README.md).
 const even_within = 5
 
 // A curve that's this wide is nearly flat, so its center could easily be somewhere else.
