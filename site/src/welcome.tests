@@ -1,4 +1,5 @@
-import test_tabs { BrowserTab, css, open_tab, role, wait }
+import test_tabs { BrowserTab, TestColor, css, open_tab, role, wait }
+import ./viewer { shows_cube_with }
 
 with test_tabs
 
@@ -95,4 +96,40 @@ test "where an amber wire crosses a blue one, neither covers the other" {
     color = tab.color_at(cube, x * side, y * side)
     expect color.r > 200 and color.b > 200
   }
+}
+
+// Half a turn swaps the cube's two faces, so any difference in size or thickness would show.
+fn is_same_upside_down(tab: BrowserTab, canvas: Str) -> Bool {
+  side = tab.bounding_box(canvas).width
+  List.filled_by(220, i => (F64(5 * i) + 0.5) / 1100.0).all(x => {
+    here = tab.color_at(canvas, x * side, 0.4505 * side)
+    opposite = tab.color_at(canvas, (1.0 - x) * side, 0.5495 * side)
+    (here.a > 127) == (opposite.a > 127)
+  })
+}
+
+test "the first screen's cube has no hint, and neither face is drawn larger" {
+  tab = open_tab("/")
+  cube = role(:img, "A wire cube")
+  expect shows_cube_with(tab, cube, 0) and is_same_upside_down(tab, cube)
+}
+
+// How light a color looks, from 0 to 1. This is the L of Oklab.
+fn lightness(color: TestColor) -> F64 {
+  (r, g, b) = (linear(color.r), linear(color.g), linear(color.b))
+  0.2105 * (0.4122 * r + 0.5363 * g + 0.0514 * b).cbrt()
+    + 0.7936 * (0.2119 * r + 0.6807 * g + 0.1074 * b).cbrt()
+    - 0.0041 * (0.0883 * r + 0.2817 * g + 0.6300 * b).cbrt()
+}
+
+fn linear(channel: Int) -> F64 { ((F64(channel) / 255.0 + 0.055) / 1.055).pow(2.4) }
+
+test "with no hint, an amber wire and a blue one are equally light" {
+  tab = open_tab("/")
+  cube = role(:img, "A wire cube")
+  side = tab.bounding_box(cube).width
+  amber = tab.color_at(cube, 0.623 * side, 0.5 * side)
+  blue = tab.color_at(cube, 0.377 * side, 0.5 * side)
+  expect amber.r > 200 and blue.b > 200
+  expect lightness(amber).is_near(lightness(blue), 0.01)
 }
