@@ -33,6 +33,14 @@ test "the picture starts with no hint, and then leans against the favorite" {
   expect shows_cube_with(tab, cube, 50) and not shows_cube_with(tab, cube, 0)
 }
 
+test "the picture glides to a trial's hint, and doesn't jump" {
+  tab = open("/measure/cube")
+  cube = role(:img, "A wire cube")
+  hold(tab, "left", 8240ms)
+  tab.press("escape")
+  expect shows_cube_with(tab, cube, 12) and not shows_cube_with(tab, cube, 25)
+}
+
 test "a pause lasts until a key is pressed afresh" {
   tab = open("/measure/cube")
   tab.key_down("left")
@@ -139,4 +147,19 @@ test "a shortcut doesn't hold the button that has the focus" {
   expect tab.is_disabled("Pause")
   tab.press("enter")
   expect tab.is_enabled("Pause")
+}
+
+test "a button counts for as long as it's held, and a right click isn't an answer" {
+  tab = open("/measure/cube")
+  tab.right_click("Amber is nearer")
+  wait(1s)
+  tab.hover("Blue is nearer")
+  tab.pointer_down()
+  wait(1300ms)
+  tab.pointer_up()
+  wait(400ms)
+  tab.finger_down("Amber is nearer", 20.0, 20.0)
+  wait(700ms)
+  tab.press("escape")
+  expect ribbon(tab) == ["blue 1.3", "undecided 0.4", "amber 0.7"]
 }
