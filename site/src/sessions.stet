@@ -35,6 +35,11 @@ pub History is Json
 
 // Returns the new session's id.
 pub fn History.add(edit self, solid: Solid, ended: Moment, trials: WholeRun) -> Int {
+  claim @sessions == old @sessions + [Session { id: result, solid, ended, trials }]
+
+  // Ids only go up, so a link to a deleted run never opens another.
+  claim result > old @last_id and @last_id == result
+
   @last_id += 1
   @sessions.push(Session { id: @last_id, solid, ended, trials })
   @last_id
