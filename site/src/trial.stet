@@ -76,9 +76,17 @@ pub fn total_seen(trials: [Trial], seen: Reading?) -> Int {
 // When the viewer went from one reading to the other, in milliseconds from the first span's start.
 // Being undecided and then going back to the same reading isn't a flip.
 pub fn flip_times(spans: [Span]) -> List<Int> {
+  claim result == range_list(0, spans.size)
+    .filter(at => is_flip(spans, at))
+    .map(at => each_ms(spans[..at]).size)
+
   var times = List<Int>(), start = 0
   var last: Reading? = none
-  for span in spans {
+  for done, span in spans {
+    invariant start == each_ms(spans[..done]).size and last == last_reading(spans[..done])
+    invariant times
+      == range_list(0, done).filter(at => is_flip(spans, at)).map(at => each_ms(spans[..at]).size)
+
     if span.seen is some(reading) {
       if last == reading.other() { times.push(start) }
       last = reading
@@ -89,6 +97,12 @@ pub fn flip_times(spans: [Span]) -> List<Int> {
 
   times
 }
+
+spec fn is_flip(spans: [Span], at: Int) -> Bool {
+  spans[at].seen is some(to) and last_reading(spans[..at]) is some(from) and from != to
+}
+
+spec fn last_reading(spans: [Span]) -> Reading? { spans.filter_map(span => span.seen).last() }
 
 proof fn trials_add_up(trials: [Trial]) {
   claim total_seen(trials, :amber) + total_seen(trials, :blue) + total_seen(trials, none)
