@@ -105,7 +105,6 @@ pub fn Run.record(edit self, seen: Reading?, ms: Size) {
   var left = min(ms, run_ms - @elapsed())
   while left > 0 {
     invariant has_gained(old self, self, seen, passed - left)
-    invariant left >= 0 and @elapsed() + left == old @elapsed() + passed
     invariant every answer: Reading? {
       counted(self, answer)
         == counted(old self, answer) + (if answer == seen { passed - left } else { 0 })

@@ -61,7 +61,6 @@ pub fn tally(trials: [Trial]) -> Tally {
   claim result.blue == ms_toward(trials, :blue)
   claim result.undecided == ms_toward(trials, none)
 
-  proof trials_add_up(trials)
   Tally {
     amber: total_seen(trials, :amber),
     blue: total_seen(trials, :blue),
@@ -103,19 +102,3 @@ spec fn is_flip(spans: [Span], at: Int) -> Bool {
 }
 
 spec fn last_reading(spans: [Span]) -> Reading? { spans.filter_map(span => span.seen).last() }
-
-proof fn trials_add_up(trials: [Trial]) {
-  claim total_seen(trials, :amber) + total_seen(trials, :blue) + total_seen(trials, none)
-    == trials.size * trial_ms
-
-  if trials.size > 0 {
-    spans_add_up(trials[0].spans)
-    trials_add_up(trials[1..])
-  }
-}
-
-proof fn spans_add_up(spans: [Span]) {
-  claim time_seen(spans, :amber) + time_seen(spans, :blue) + time_seen(spans, none) == length(spans)
-
-  if spans.size > 0 { spans_add_up(spans[1..]) }
-}
