@@ -42,23 +42,30 @@ These figures cover one simple model, whose viewers never hesitate, tire or pres
 **With no hint, both readings give exactly the same drawing.** The two readings are a solid and its mirror image in depth.
 
 - Proved, in `drawing.stet`: with no hint, both put every corner in the same place, with the same size and brightness. With any hint, the nearer of two corners is brighter and no smaller.
-- Only tested: building and turning the solids, and painting them, including that no wire covers another where they cross.
+- Only tested: building and turning the solids, and painting them, including that no wire covers another where they cross, and that with no hint the cube's two faces are equally large and light.
 
 **Every millisecond of a trial counts toward one reading or toward undecided.**
 
-- Proved, in `stopwatch.stet`, `run.stet` and `trial.stet`: while the clock runs, each tick adds exactly the time since the last, until the run is full. Time that's recorded for an answer goes to that answer and no other, even across the end of a trial. The three totals come to 8,000 ms for each trial. In `reading.stet`, holding both keys or neither is undecided.
-- Only tested: following the keys and fingers, recording the answer that was held at the time, and pausing.
+- Proved, in `reading.stet`: the answer is a reading exactly when only that reading's keys are held. Both or neither is undecided.
+- Proved, in `stopwatch.stet`: while the clock runs, all the time up to a tick, a change of answer or a pause goes to the answer that was held until then, until the run is full. A pause counts toward nothing. Nor does a gap of over three seconds, which stops the clock. Only `start` ends a pause, and a tick or a change of answer never does.
+- Proved, in `run.stet`: each millisecond is recorded in order, in the trial during which it passed. Recording never changes a trial's hint or its earlier answers. The first trial has no hint, and after any trial's first half second, the hint to draw is the one that's recorded. A run is over at exactly 80,000 ms.
+- Proved, in `trial.stet`: each of the three totals is the number of milliseconds recorded for that answer, and together they come to 8,000 for each trial. Every flip is found at its time, and nothing else is called one.
+- Only tested: that the page makes those calls at the right moments. That's following the keys and fingers, calling `start` for a fresh press and never for a release, and pausing for Escape, the button, Command, a hidden tab or a window that loses the focus.
 
 **There's a balance point only if you've favored each reading at some setting.** You favored a reading if, over all the trials at one setting, you held it for longer than the other, and for at least a second.
 
-- Proved, in `verdict.stet`: there's a balance point exactly when amber was favored at one setting and blue at one further toward blue, and it lies within such a pair. In `tuning.stet`, each balance in the gallery comes from a run on the solid that it's credited to.
-- Only tested: where in that range the balance falls, and the choice of hints. The sum of each reading's time, which the claims share with the code, is tested too.
+- Proved, in `verdict.stet` and `sessions.stet`: there's a balance point exactly when amber was favored at one setting and blue at one further toward blue, and it lies within such a pair. Adding a run to the history keeps its answers, and the other runs.
+- Proved, in `tuning.stet`: a solid that you've tried gets the latest balance found on it, and an untried one gets the latest found on any, credited to that solid. If there's no such balance, it gets no hint.
+- Only tested: where in that range the balance falls, the choice of hints after the first, and saving and deleting runs in the browser.
+- Checked when saved runs are read: each has ten trials of exactly 8,000 ms. If one doesn't, none is shown.
 
 What the screens show is only tested, by reading back their words, figures, charts and pixels. The proofs are about calls that return, and don't show that nothing panics.
 
 ## Where the brief was silent
 
 - The clock starts at your first key. It stops if you pause, leave the window or press Command, and a pause is no part of a trial. Nor is a gap of over three seconds in which the page didn't run, as when a laptop sleeps, which also pauses it.
+- A fresh press of either key ends a pause, even if the other is still down. Letting go never does.
+- A key that's pressed with Ctrl, Alt or Command isn't an answer.
 - A run that you leave partway isn't kept.
 - A flip is a change from one reading to the other, with or without undecided time between them.
 - In the gallery, each solid has its latest balance. One that you haven't tried borrows the latest from any solid, and is labeled a guess. One whose runs found no balance gets no hint.
