@@ -13,9 +13,14 @@ pub data Session { key id: Int, solid: Solid, ended: Moment, trials: WholeRun }
 pub fn Session.balance(self) -> Hint? {
   // The rule holds of what the screens are given, and not only of the verdict behind it.
   claim if result is some(hint) {
-    (any trial in @trials { trial.hint <= hint and is_favored(@trials, trial.hint, :amber) })
-      and (any trial in @trials { trial.hint >= hint and is_favored(@trials, trial.hint, :blue) })
+    (any trial in @trials {
+      trial.hint <= hint and is_favored(@trials, trial.hint, :amber)
+    })
+      and (any trial in @trials {
+        trial.hint >= hint and is_favored(@trials, trial.hint, :blue)
+      })
   }
+
   claim if result is none {
     every a in @trials {
       every b in @trials {

@@ -38,7 +38,10 @@ pub fn tuning_for(solid: Solid, sessions: [Session]) -> Tuning {
   claim if result is :not_found {
     every session in sessions { session.solid != solid or session.balance() is none }
   }
-  claim if result is :untried { every session in sessions { session.balance() is none } }
+
+  claim if result is :untried {
+    every session in sessions { session.balance() is none }
+  }
 
   // No later run found one that would have done.
   claim if result is :own(hint) | :borrowed(hint, _) {
@@ -46,7 +49,8 @@ pub fn tuning_for(solid: Solid, sessions: [Session]) -> Tuning {
       sessions[at].balance() == hint
         and sessions[at].solid == (if result is :borrowed(_, from) { from } else { solid })
         and (every later in at + 1..sessions.size {
-          sessions[later].balance() is none or (result is :own(_) and sessions[later].solid != solid)
+          sessions[later].balance() is none
+            or (result is :own(_) and sessions[later].solid != solid)
         })
     }
   }
