@@ -45,6 +45,14 @@ test "a run matches a list with an entry for each millisecond" (answers: [(Readi
   expect found == expected
 }
 
+test "a first impression that never returns isn't a balance point, and the hints keep growing" {
+  var run = Run()
+  run.record(:amber, 8000)
+  run.record(:blue, 72_000)
+  expect judge(run.finished).balance() is none
+  expect run.finished.last()?.hint == -100
+}
+
 // A made-up viewer. At their balance they hold each reading for about `hold_ms`, and `sway` points
 // of hint its way make that 2.7 times as long. Their keys follow what they see `late_ms` later.
 data Viewer { hold_ms: F64 = 2500.0, sway: F64 = 30.0, late_ms: Int = 0 }
