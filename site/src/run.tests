@@ -55,7 +55,8 @@ test "a first impression that never returns isn't a balance point, and the hints
 
 // A made-up viewer. At their balance they hold each reading for about `hold_ms`, and `sway` points
 // of hint its way make that 2.7 times as long. Their keys follow what they see `late_ms` later.
-data Viewer { hold_ms: F64 = 2500.0, sway: F64 = 30.0, late_ms: Int = 0 }
+// In the trial whose index is `odd_trial`, they give the opposite answers.
+data Viewer { hold_ms: F64 = 2500.0, sway: F64 = 30.0, late_ms: Int = 0, odd_trial: Int? = none }
 
 const step_ms = 100
 const sluggish = Viewer { hold_ms: 3000.0, sway: 80.0, late_ms: 400 }
@@ -68,7 +69,7 @@ fn measure(viewer: Viewer, balance: Int, seed: Int) -> Verdict {
     support = F64(run.hint - balance) / (if seen == :blue { viewer.sway } else { -viewer.sway })
     patience -= F64(step_ms) / viewer.hold_ms / support.exp()
     if patience <= 0.0 { (seen, patience) = (seen.other(), 0.3 + 1.4 * rng.float()) }
-    unreported.push(seen)
+    unreported.push(if viewer.odd_trial == run.finished.size { seen.other() } else { seen })
     run.record(unreported.remove(0), step_ms)
   }
 
@@ -79,6 +80,25 @@ test "a run finds a prompt, strongly swayed viewer's balance to within eight poi
   balance = each(-70, -30, 0, 12, 45, 80)
   found = measure(Viewer {}, balance, each(0..10)).balance() else panic("no balance was found")
   expect (found - balance).abs() <= 8
+}
+
+// The hints grow in steps of 25 points, so a run that's further out than that stopped looking.
+test "whichever trial misleads it, a run goes on to look near the true balance" {
+  set_time_limit(120s)
+  var found_none = 0
+  for balance in [-70, -30, 0, 12, 45, 80] {
+    for odd_trial in 0..10 {
+      for seed in 0..5 {
+        match measure(Viewer { odd_trial }, balance, seed).balance() {
+          some(found) => expect (found - balance).abs() <= 25
+          none => found_none += 1
+        }
+      }
+    }
+  }
+
+  // One of these 300 runs ends before it has tried a hint beyond the balance.
+  expect found_none == 1
 }
 
 // Of 600 runs, how many missed the true balance by eight points or more, and the worst miss.

@@ -57,6 +57,17 @@ pub fn judge(trials: [Trial]) -> Verdict {
       })
   }
 
+  // Nor does it rest on a fluke, which stronger hints toward the same reading went on to
+  // contradict.
+  claim if result is :balanced(found) {
+    (any trial in trials {
+      trial.hint <= found.center and is_upheld(trials, trial.hint, :amber)
+    })
+      and (any trial in trials {
+        trial.hint >= found.center and is_upheld(trials, trial.hint, :blue)
+      })
+  }
+
   // Nor is it withheld from a viewer who followed the hints.
   claim if result is :backward {
     every a in trials {
@@ -83,4 +94,13 @@ pub spec fn is_favored(trials: [Trial], hint: Hint, winner: Reading) -> Bool {
   at_setting = trials.filter(trial => trial.hint == hint)
   ms_toward(at_setting, winner) >= 1000
     and ms_toward(at_setting, winner) > ms_toward(at_setting, loser)
+}
+
+// Whether a reading was favored at a setting, and is still ahead once all the settings that are
+// further toward it are counted in.
+pub spec fn is_upheld(trials: [Trial], hint: Hint, winner: Reading) -> Bool {
+  loser = if winner == :blue { Reading.amber } else { Reading.blue }
+  onward =
+    trials.filter(trial => if winner == :blue { trial.hint >= hint } else { trial.hint <= hint })
+  is_favored(trials, hint, winner) and ms_toward(onward, winner) > ms_toward(onward, loser)
 }
