@@ -26,16 +26,17 @@ It's an estimate, and hasn't been checked on people. Nothing corrects for your r
 
 How close it comes depends mostly on how strongly hints sway you. `run.tests` gives each of these made-up viewers 600 runs, with true balances from 70% toward amber to 80% toward blue. *Sway* is how many points of hint make them hold a reading 2.7 times as long.
 
-| Sway | Answers | Holds a reading for about | Runs that miss by eight points or more | Worst miss |
-|-|-|-|-|-|
-| 30 points | at once | 2.5 s | 1% | 12 points |
-| 30 points | 400 ms late | 2.5 s | 1% | 12 points |
-| 80 points | at once | 2.5 s | 33% | 55 points |
-| 80 points | 400 ms late | 3 s | 40% | 55 points |
+| Sway | Answers | Holds a reading for about | Runs with no balance | Runs that miss by eight points or more | Worst miss |
+|-|-|-|-|-|-|
+| 30 points | at once | 2.5 s | 0 | 1% | 9 points |
+| 30 points | 400 ms late | 2.5 s | 1 | 1% | 9 points |
+| 30 points | the wrong way round in the first trial | 2.5 s | 2 | 14% | 20 points |
+| 80 points | at once | 2.5 s | 4 | 32% | 25 points |
+| 80 points | 400 ms late | 3 s | 6 | 39% | 29 points |
 
-So a run is nearly always within eight points only for a strongly swayed viewer. It can also name a favorite that isn't there. Given a true balance of 0, the first viewer was told of one in 5 runs of 100, and the last in 52.
+So a run is nearly always within eight points only for a strongly swayed viewer. It can also name a favorite that isn't there. Given a true balance of 0, the first viewer was told of one in 5 runs of 100, and the last in 48.
 
-These figures cover one simple model, whose viewers never hesitate, tire or press the wrong key, and feel each hint without its glide. People may do worse. Another model of the last viewer, which isn't in this project, missed by eight points or more about half the time.
+These figures cover one simple model, whose viewers never hesitate or tire, and feel each hint without its glide. People may do worse. Another model of the last viewer, which isn't in this project, missed by eight points or more about half the time.
 
 ## The rules that it keeps
 
@@ -52,9 +53,9 @@ These figures cover one simple model, whose viewers never hesitate, tire or pres
 - Proved, in `trial.stet`: each of the three totals is the number of milliseconds recorded for that answer, and together they come to 8,000 for each trial. Every flip is found at its time, and nothing else is called one.
 - Only tested: that the page makes those calls at the right moments. That's following the keys and fingers, calling `start` for a fresh press and never for a release, and pausing for Escape, the button, Command, a hidden tab or a window that loses the focus.
 
-**There's a balance point only if you've favored each reading at some setting.** You favored a reading if, over all the trials at one setting, you held it for longer than the other, and for at least a second.
+**There's a balance point only if you've favored each reading at some setting.** You favored a reading if, over all the trials at one setting, you held it for longer than the other, and for at least a second. That's *upheld* if the reading is still ahead once the settings that are further toward it are counted in.
 
-- Proved, in `verdict.stet` and `sessions.stet`: there's a balance point exactly when amber was favored at one setting and blue at one further toward blue, and it lies within such a pair. Adding a run to the history keeps its answers, and the other runs.
+- Proved, in `verdict.stet` and `sessions.stet`: there's a balance point exactly when amber was upheld at one setting and blue at one further toward blue, and it lies within such a pair. Adding a run to the history keeps its answers, and the other runs.
 - Proved, in `tuning.stet`: a solid that you've tried gets the latest balance found on it, and an untried one gets the latest found on any, credited to that solid. If there's no such balance, it gets no hint.
 - Only tested: where in that range the balance falls, the choice of hints after the first, and saving and deleting runs in the browser.
 - Checked when saved runs are read: each has ten trials of exactly 8,000 ms. If one doesn't, none is shown.

@@ -34,6 +34,15 @@ test "a viewer who never flips gets no balance point" {
   expect tab.texts(css(".summary figcaption")) == ["Star, no hint"]
 }
 
+test "a viewer whose first impression never returns gets no balance point" {
+  set_time_limit(120s)
+  tab = open("/measure/cube")
+  hold(tab, "left", 8s)
+  hold(tab, "right", 74s)
+  expect tab.texts(css("h1")) == ["The hints didn’t settle it."]
+  expect tab.texts(css(".finding")) == ["Cube, no balance point"]
+}
+
 test "a run is still reported if the browser can't save it" {
   set_time_limit(120s)
   tab = open("/measure/cube")

@@ -101,35 +101,34 @@ test "whichever trial misleads it, a run goes on to look near the true balance" 
   expect found_none == 1
 }
 
-// Of 600 runs, how many missed the true balance by eight points or more, and the worst miss.
-fn misses(viewer: Viewer) -> (Int, Int) {
-  var count = 0, worst = 0
-  for balance in [-70, -30, 0, 12, 45, 80] {
-    for seed in 0..100 {
-      found = measure(viewer, balance, seed).balance() else panic("no balance was found")
-      miss = (found - balance).abs()
-      if miss >= 8 { count += 1 }
-      worst = max(worst, miss)
-    }
-  }
+// Of 600 runs, how many found no balance, how many missed the true one by eight points or more, and
+// the worst miss.
+fn misses(viewer: Viewer) -> (Int, Int, Int) {
+  distances = [-70, -30, 0, 12, 45, 80].flat_map(balance => {
+    List
+      .filled_by(100, seed => measure(viewer, balance, seed))
+      .filter_map(outcome => outcome.balance().map(found => (found - balance).abs()))
+  })
 
-  (count, worst)
+  worst = distances.max() else panic("no balance was found")
+  (600 - distances.size, distances.count(miss => miss >= 8), worst)
 }
 
 // README.md quotes the figures in these two tests, so change it with them.
 test "a run is less accurate for a viewer who is harder to sway" {
   set_time_limit(120s)
-  (viewer, count, worst) = each(
-    (Viewer {}, 6, 12),
-    (Viewer { late_ms: 400 }, 6, 12),
-    (Viewer { sway: 80.0 }, 199, 55),
-    (sluggish, 240, 55),
+  (viewer, found_none, count, worst) = each(
+    (Viewer {}, 0, 5, 9),
+    (Viewer { late_ms: 400 }, 1, 5, 9),
+    (Viewer { odd_trial: 0 }, 2, 82, 20),
+    (Viewer { sway: 80.0 }, 4, 190, 25),
+    (sluggish, 6, 233, 29),
   )
-  expect misses(viewer) == (count, worst)
+  expect misses(viewer) == (found_none, count, worst)
 }
 
 test "a viewer who has no favorite is sometimes told of one" {
-  (viewer, times) = each((Viewer {}, 5), (sluggish, 52))
+  (viewer, times) = each((Viewer {}, 5), (sluggish, 48))
   told = List.filled_by(100, seed => headline(measure(viewer, 0, seed)))
   expect told.count(words => words.starts_with("You favor")) == times
 }

@@ -23,3 +23,8 @@ test "once there's a balance, the next hint is past it, away from the last favor
   expect next_hint([amber, blue]) == -5
   expect next_hint([blue, amber]) == 35
 }
+
+test "when a reading's win is undone, the hints go further toward it" {
+  expect next_hint([held(0, amber: 8000), held(25, blue: 8000), held(-8, blue: 8000)]) == -33
+  expect next_hint([held(0, blue: 8000), held(-25, amber: 8000), held(8, amber: 8000)]) == 33
+}

@@ -4,7 +4,7 @@ import ./reading { Hint }
 import ./run { trial_count }
 import ./solids { Solid }
 import ./trial { Trial }
-import ./verdict { is_favored, judge }
+import ./verdict { is_upheld, judge }
 
 pub type WholeRun = List<Trial> where it.size == trial_count
 
@@ -14,17 +14,14 @@ pub fn Session.balance(self) -> Hint? {
   // The rule holds of what the screens are given, and not only of the verdict behind it.
   claim if result is some(hint) {
     (any trial in @trials {
-      trial.hint <= hint and is_favored(@trials, trial.hint, :amber)
-    })
-      and (any trial in @trials {
-        trial.hint >= hint and is_favored(@trials, trial.hint, :blue)
-      })
+      trial.hint <= hint and is_upheld(@trials, trial.hint, :amber)
+    }) and (any trial in @trials { trial.hint >= hint and is_upheld(@trials, trial.hint, :blue) })
   }
 
   claim if result is none {
     every a in @trials {
       every b in @trials {
-        if is_favored(@trials, a.hint, :amber) and is_favored(@trials, b.hint, :blue) {
+        if is_upheld(@trials, a.hint, :amber) and is_upheld(@trials, b.hint, :blue) {
           b.hint < a.hint
         }
       }

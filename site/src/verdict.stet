@@ -10,7 +10,7 @@ pub type Verdict =
   | balanced(Curve)
   // Only this reading was ever favored.
   | one_sided(Reading)
-  // Each was favored, but blue only with hints that were further toward amber than amber's were.
+  // Each was favored, but one of them gave way as the hints moved further toward it.
   | backward
   // Neither was ever favored.
   | undecided
@@ -31,11 +31,34 @@ fn favors(times: Tally, reading: Reading) -> Bool {
   times.time(reading) >= least_favor_ms and times.time(reading) > times.time(reading.other())
 }
 
-fn hints_favoring(trials: [Trial], reading: Reading) -> List<Hint> {
-  claim result
-    == trials.filter(trial => is_favored(trials, trial.hint, reading)).map(trial => trial.hint)
+fn ever_favors(trials: [Trial], reading: Reading) -> Bool {
+  claim result == (any trial in trials { is_favored(trials, trial.hint, reading) })
 
-  trials.filter(trial => favors(tally_at(trials, trial.hint), reading)).map(trial => trial.hint)
+  trials.any(trial => favors(tally_at(trials, trial.hint), reading))
+}
+
+// The time at one setting, and at all those that are further toward a reading.
+fn tally_onward(trials: [Trial], hint: Hint, toward: Reading) -> Tally {
+  tally(trials.filter(trial => if toward == :blue {
+    trial.hint >= hint
+  } else {
+    trial.hint <= hint
+  }))
+}
+
+// One trial can go either way by chance, so a win doesn't count if stronger hints then undid it.
+fn upholds(trials: [Trial], hint: Hint, reading: Reading) -> Bool {
+  claim result == is_upheld(trials, hint, reading)
+
+  onward = tally_onward(trials, hint, reading)
+  favors(tally_at(trials, hint), reading) and onward.time(reading) > onward.time(reading.other())
+}
+
+fn hints_upholding(trials: [Trial], reading: Reading) -> List<Hint> {
+  claim result
+    == trials.filter(trial => is_upheld(trials, trial.hint, reading)).map(trial => trial.hint)
+
+  trials.filter(trial => upholds(trials, trial.hint, reading)).map(trial => trial.hint)
 }
 
 pub fn judge(trials: [Trial]) -> Verdict {
@@ -72,19 +95,24 @@ pub fn judge(trials: [Trial]) -> Verdict {
   claim if result is :backward {
     every a in trials {
       every b in trials {
-        if is_favored(trials, a.hint, :amber) and is_favored(trials, b.hint, :blue) {
+        if is_upheld(trials, a.hint, :amber) and is_upheld(trials, b.hint, :blue) {
           b.hint < a.hint
         }
       }
     }
   }
 
-  match (hints_favoring(trials, :amber).min(), hints_favoring(trials, :blue).max()) {
-    (some(low), some(high)) if low <= high => :balanced(curve.fit(trials, low, high))
-    (some(_), some(_)) => :backward
-    (some(_), none) => :one_sided(:amber)
-    (none, some(_)) => :one_sided(:blue)
-    (none, none) => :undecided
+  if hints_upholding(trials, :amber).min() is some(low)
+      and hints_upholding(trials, :blue).max() is some(high)
+      and low <= high {
+    return :balanced(curve.fit(trials, low, high))
+  }
+
+  match (ever_favors(trials, :amber), ever_favors(trials, :blue)) {
+    (true, true) => :backward
+    (true, false) => :one_sided(:amber)
+    (false, true) => :one_sided(:blue)
+    (false, false) => :undecided
   }
 }
 

@@ -26,6 +26,14 @@ test "answers that go against the hints have no balance point" {
   expect judge([held(-40, blue: 8000), held(40, amber: 8000)]) is :backward
 }
 
+test "a win counts toward a balance only while it outweighs the stronger hints that it lost" {
+  trials: List<Trial> = [held(0, amber: 5000), held(25, blue: 5000)]
+  expect judge(trials + [held(-10, blue: 4999)]) is :balanced(_)
+  expect judge(trials + [held(-10, blue: 5000)]) is :backward
+  expect judge(trials + [held(30, amber: 4999)]) is :balanced(_)
+  expect judge(trials + [held(30, amber: 5000)]) is :backward
+}
+
 test "a clean switch is balanced halfway, whatever order the trials came in" {
   expect balance([held(60, blue: 8000), held(-20, amber: 8000), held(20, amber: 8000)]) == 40
 }

@@ -38,7 +38,7 @@ pub fn headline(verdict: Verdict) -> Text {
       "You favor {favorite.name}. A hint of {found.center.abs()}% evens it out."
     }
     :one_sided(favorite) => "{favorite.title} stayed your favorite."
-    :backward => "You went against the hints."
+    :backward => "The hints didn’t settle it."
     :undecided => "Neither face won."
   }
 }
@@ -49,8 +49,8 @@ pub fn explanation(verdict: Verdict, solid: Solid) -> Text {
       + "seem nearer half the time. {perspective(solid, found.center)}"
     :one_sided(favorite) => "There’s no balance point, because you didn’t favor "
       + "{favorite.other().name} at any setting."
-    :backward => "There’s no balance point, because when the hints moved toward one face, "
-      + "your favorite changed to the other."
+    :backward => "There’s no balance point, because a face that you favored at one setting lost "
+      + "out when the hints went further toward it."
     :undecided => "There’s no balance point, because you didn’t favor either face at any setting."
   }
 }
@@ -62,7 +62,8 @@ pub fn advice(verdict: Verdict) -> Text {
     :balanced(_) => "One run gives an estimate. Measure again to see how steady it is."
     :one_sided(favorite) => "On the first screen, hold the {favorite.other().name} key to see the "
       + "other reading, and try to keep it as you let go."
-    :backward => "Were the keys swapped? The left one is for amber, and the right one for blue."
+    :backward => "That can happen by chance, so measure again. The left key is for amber, and the "
+      + "right one for blue."
     :undecided => "Keep a key held down for as long as its face seems nearer. Taps aren’t enough."
   }
 }
