@@ -1,4 +1,6 @@
 import ./curve { Curve }
+import ./samples { held }
+import ./verdict { judge }
 
 fn balanced(center: Hint, width: F64 = 12.0) -> Verdict { :balanced(Curve { center, width }) }
 
@@ -6,6 +8,12 @@ test "the favorite is the reading that the balancing hint works against" {
   expect headline(balanced(6)) == "You favor amber. A hint of 6% evens it out."
   expect headline(balanced(-40)) == "You favor blue. A hint of 40% evens it out."
   expect headline(balanced(-5)) == "You have no clear favorite."
+}
+
+test "answers that were all but even with no hint don't make a favorite" {
+  trials = [held(0, amber: 4200, blue: 3800), held(30, amber: 3800, blue: 4200)]
+  expect judge(trials).balance() == 15
+  expect headline(judge(trials)) == "You have no clear favorite."
 }
 
 test "a weaker hint is a view from further away" {
