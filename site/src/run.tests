@@ -129,6 +129,19 @@ test "a run is less accurate for a viewer who is harder to sway" {
 
 test "a viewer who has no favorite is sometimes told of one" {
   (viewer, times) = each((Viewer {}, 5), (sluggish, 48))
-  told = List.filled_by(100, seed => headline(measure(viewer, 0, seed)))
-  expect told.count(words => words.starts_with("You favor")) == times
+  expect times_told(viewer, 0, "You favor") == times
+}
+
+test "weak sway or strong, a false favorite is seldom named, and a real one usually is" {
+  set_time_limit(120s)
+  viewer = Viewer { sway: each(10.0, 50.0, 80.0), late_ms: each(0, 400) }
+  expect times_told(viewer, 0, "You favor") <= 15
+  expect times_told(viewer, 45, "You favor amber") >= 85
+  expect times_told(viewer, -45, "You favor blue") >= 85
+}
+
+// Of 100 runs, how many have a headline that begins with these words.
+fn times_told(viewer: Viewer, balance: Int, words: Str) -> Int {
+  headlines = List.filled_by(100, seed => headline(measure(viewer, balance, seed)))
+  headlines.count(told => told.starts_with(words))
 }
