@@ -34,7 +34,7 @@ How close it comes depends mostly on how strongly hints sway you. `run.tests` gi
 | 80 points | at once | 2.5 s | 4 | 32% | 25 points |
 | 80 points | 400 ms late | 3 s | 6 | 39% | 29 points |
 
-So a run is nearly always within eight points only for a strongly swayed viewer. It can also name a favorite that isn't there. Given a true balance of 0, the first viewer was told of one in 5 runs of 100, and the last in 48.
+So a run is nearly always within eight points only for a strongly swayed viewer. It can also name a favorite that isn't there. Given a true balance of 0, the first viewer was told of one in 4 runs of 100, and the last in 12. One who's like the first, but holds each reading for 8 s, was told of one in 24.
 
 These figures cover one simple model, whose viewers never hesitate or tire, and feel each hint without its glide. People may do worse. Another model of the last viewer, which isn't in this project, missed by eight points or more about half the time.
 
@@ -69,6 +69,7 @@ What the screens show is only tested, by reading back their words, figures, char
 - A key that's pressed with Ctrl, Alt or Command isn't an answer.
 - A run that you leave partway isn't kept.
 - A flip is a change from one reading to the other, with or without undecided time between them.
+- The results name a favorite only if the balance is over five points from 0, and the curve gives that reading at least 60% of the time with no hint.
 - In the gallery, each solid has its latest balance. One that you haven't tried borrows the latest from any solid, and is labeled a guess. One whose runs found no balance gets no hint.
 
 ## Stet's parts

@@ -128,7 +128,7 @@ test "a run is less accurate for a viewer who is harder to sway" {
 }
 
 test "a viewer who has no favorite is sometimes told of one" {
-  (viewer, times) = each((Viewer {}, 5), (sluggish, 48))
+  (viewer, times) = each((Viewer {}, 4), (sluggish, 12), (Viewer { hold_ms: 8000.0 }, 24))
   expect times_told(viewer, 0, "You favor") == times
 }
 

@@ -1,13 +1,17 @@
 // Puts hints and verdicts into words.
+import ./curve { Curve }
 import ./drawing { nearest_eye }
 import ./reading { Hint, full_strength, hinted_reading }
 import ./solids { Solid }
 import ./tuning { Tuning }
 import ./verdict { Verdict }
 
-// One run can't tell a balance that's this close to 0 from having no favorite. If hints sway the
-// viewer only weakly, it often can't tell one that's further out either (see README.md).
+// One run can't tell a balance that's this close to 0 from having no favorite.
 const even_within = 5
+
+// Chance can put a wide curve's center far from 0. So a favorite also has to get this share of the
+// time with no hint.
+const clear_share = 0.6
 
 // A curve that's this wide is nearly flat, so its center could easily be somewhere else.
 const loose_width = 70.0
@@ -30,9 +34,14 @@ pub fn perspective(solid: Solid, hint: Hint) -> Text {
     + "{distance(hint)} away."
 }
 
+fn has_favorite(found: Curve) -> Bool {
+  blue = found.blue_share(0)
+  found.center.abs() > even_within and max(blue, 1.0 - blue) >= clear_share
+}
+
 pub fn headline(verdict: Verdict) -> Text {
   match verdict {
-    :balanced(found) if found.center.abs() <= even_within => "You have no clear favorite."
+    :balanced(found) if not has_favorite(found) => "You have no clear favorite."
     :balanced(found) => {
       favorite = hinted_reading(found.center).other()
       "You favor {favorite.name}. A hint of {found.center.abs()}% evens it out."
