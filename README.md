@@ -51,7 +51,7 @@ These figures cover one simple model, whose viewers never hesitate or tire, and 
 - Proved, in `stopwatch.stet`: while the clock runs, all the time up to a tick, a change of answer or a pause goes to the answer that was held until then, until the run is full. A pause counts toward nothing. Nor does a gap of over three seconds, which stops the clock. Only `start` ends a pause, and a tick or a change of answer never does.
 - Proved, in `run.stet`: each millisecond is recorded in order, in the trial during which it passed. Recording never changes a trial's hint or its earlier answers. The first trial has no hint, and after any trial's first half second, the hint to draw is the one that's recorded. A run is over at exactly 80,000 ms.
 - Proved, in `trial.stet`: each of the three totals is the number of milliseconds recorded for that answer, and together they come to 8,000 for each trial. Every flip is found at its time, and nothing else is called one.
-- Only tested: that the page makes those calls at the right moments. That's following the keys and fingers, calling `start` for a fresh press and never for a release, and pausing for Escape, the button, Command, a hidden tab or a window that loses the focus.
+- Only tested: that the page makes those calls at the right moments. That's following the keys and fingers, calling `start` for a fresh press and never for a release, and pausing for Escape, the button, Command, the browser's right-click menu, a sleep, a hidden tab or a window that loses the focus.
 
 **There's a balance point only if you've favored each reading at some setting.** You favored a reading if, over all the trials at one setting, you held it for longer than the other, and for at least a second. That's *upheld* if the reading is still ahead once the settings that are further toward it are counted in.
 
@@ -64,7 +64,7 @@ What the screens show is only tested, by reading back their words, figures, char
 
 ## Where the brief was silent
 
-- The clock starts at your first key. It stops if you pause, leave the window or press Command, and a pause is no part of a trial. Nor is a gap of over three seconds in which the page didn't run, as when a laptop sleeps, which also pauses it.
+- The clock starts at your first key. It stops if you pause, leave the window, open the right-click menu or press Command, and a pause is no part of a trial. Nor is a gap of over three seconds in which the page didn't run, as when a laptop sleeps, which also pauses it.
 - A fresh press of either key ends a pause, even if the other is still down. Letting go never does.
 - A key that's pressed with Ctrl, Alt or Command isn't an answer.
 - A run that you leave partway isn't kept.

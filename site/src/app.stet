@@ -4,7 +4,10 @@ import ./gallery
 import ./layout { Layout }
 import ./measure
 import ./results
+import ./wall_clock { DeviceClock, WallClock }
 import ./welcome
+
+with WallClock = DeviceClock {}
 
 view NotFound(error: CallError) at else in Layout {
   <title>"Not found"</title>

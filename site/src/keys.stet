@@ -1,6 +1,8 @@
 // The two keys that the viewer holds, on the keyboard or on the screen.
 import browser
 import ./reading { Reading, answer_of }
+import ./stopwatch { longest_gap }
+import ./wall_clock { WallClock }
 
 // Each key and finger is followed by itself, so that lifting one doesn't cancel another.
 type Control = key(code: Text) | pointer(id: Int)
@@ -13,7 +15,14 @@ table reading_for(key: Str) -> Reading? {
 
 // A button for each reading. `on.answer` is sent whenever a key goes down or up, and then
 // `on.press` if it went down. `on.away` is sent when the page can no longer tell what's held.
-pub view Keys(picture: view(Reading) = view(_) {}, on.answer: Reading?, on.press, on.away) {
+// `is_timed` says that a clock is running on the answers.
+pub view Keys(
+  is_timed: Bool = false,
+  picture: view(Reading) = view(_) {},
+  on.answer: Reading?,
+  on.press,
+  on.away,
+) {
   var held = Map<Control, Reading>()
 
   fn hold(control: Control, reading: Reading) {
@@ -46,6 +55,22 @@ pub view Keys(picture: view(Reading) = view(_) {}, on.answer: Reading?, on.press
     window.on_keyup(event => release(:key(event.code)))
     window.on_blur(_ => release_all())
     document.on_visibilitychange(_ => release_all())
+
+    // The browser's menu takes the keyboard, though the window may keep the focus.
+    window.on_contextmenu(event => if not event.default_prevented { release_all() })
+  }
+
+  // This goes by the date, since the steady clock may stand still while a device sleeps.
+  task notice_sleep {
+    run while is_timed or not @held.is_empty()
+
+    var last_frame = WallClock.now()
+    loop {
+      _ = await Window.next_frame()
+      now = WallClock.now()
+      if (now - last_frame).ms() > longest_gap { release_all() }
+      last_frame = now
+    }
   }
 
   <div class="keys" on.mount={listen()}>

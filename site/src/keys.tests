@@ -1,17 +1,23 @@
-import clock { FakeClock }
 import test_tabs { BrowserTab, role, wait }
 import ./viewer { hold, open, ribbon }
+import ./wall_clock { WallClock }
 
 with test_tabs
 
 // A laptop's steady clock may stand still while it sleeps, so that only the date moves on.
-fn clock_that_sleeps_after(time: Duration) -> FakeClock {
-  var fake = FakeClock()
-  fake.jump_after(time, 10m)
-  fake
+data Laptop { sleeps_at: Moment }
+
+Laptop is WallClock {
+  fn now(self) -> Moment {
+    awake = Clock.now()
+    if awake < @sleeps_at { awake } else { awake + 10m }
+  }
 }
 
-test "a laptop that sleeps wakes up paused" with Clock = clock_that_sleeps_after(2s) {
+// The page finds out two seconds in, since a test's clock is a frame behind the page's.
+fn sleepy_laptop() -> Laptop { Laptop { sleeps_at: Clock.now() + 1750ms } }
+
+test "a laptop that sleeps wakes up paused" with WallClock = sleepy_laptop() {
   tab = open("/measure/cube")
   tab.key_down("left")
   wait(5s)
@@ -27,11 +33,10 @@ test "opening the browser's menu pauses the run" {
   expect ribbon(tab) == ["amber 2.0"] and tab.is_visible("Paused")
 }
 
-type Interruption = sleep | menu | hidden_tab | lost_focus | command
+type Interruption = menu | hidden_tab | lost_focus | command
 
 fn interrupt(tab: BrowserTab, interruption: Interruption) {
   match interruption {
-    :sleep => {}  // The clock does this by itself.
     :menu => tab.right_click(role(:img, "A wire cube"))
     :hidden_tab => {
       tab.hide()
@@ -42,23 +47,30 @@ fn interrupt(tab: BrowserTab, interruption: Interruption) {
   }
 }
 
-// The first key never comes up here, since the page wouldn't have heard it.
+// Interrupts a run two seconds in. A key that's down never comes up, since the page wouldn't have
+// heard it.
+fn expect_answer_to_end(answer: Str, interruption: fn(BrowserTab)) {
+  tab = open("/measure/cube")
+  if answer == "amber" { tab.key_down("left") } else { tab.press("left") }
+  wait(2s)
+  interruption(tab)
+  wait(2s)
+  expect tab.is_visible("Paused")
+  tab.click(role(:img, "A wire cube"))
+  hold(tab, "right", 1s)
+  wait(500ms)
+  tab.press("escape")
+  expect ribbon(tab) == ["{answer} 2.0", "blue 1.0", "undecided 0.5"]
+}
+
 test "whatever interrupts a run, no more time goes to the answer that was held" {
+  set_time_limit(120s)
   interruption = each(Interruption.all)
-  answer = each("amber", "undecided")
-  with Clock = clock_that_sleeps_after(if interruption == :sleep { 2s } else { 1h }) {
-    tab = open("/measure/cube")
-    if answer == "amber" { tab.key_down("left") } else { tab.press("left") }
-    wait(2s)
-    interrupt(tab, interruption)
-    wait(2s)
-    expect tab.is_visible("Paused")
-    tab.click(role(:img, "A wire cube"))
-    hold(tab, "right", 1s)
-    wait(500ms)
-    tab.press("escape")
-    expect ribbon(tab) == ["{answer} 2.0", "blue 1.0", "undecided 0.5"]
-  }
+  expect_answer_to_end(each("amber", "undecided"), tab => interrupt(tab, interruption))
+}
+
+test "nor does any after a sleep" with WallClock = sleepy_laptop() {
+  expect_answer_to_end(each("amber", "undecided"), _ => {})
 }
 
 // A finger that's held down asks for the menu too.

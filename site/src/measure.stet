@@ -65,6 +65,7 @@ view Measure(solid: Solid) at "/measure/{solid}" in Layout {
       <Picture solid={solid} hint={@watch.run.shown_hint()} aria-label="A wire {solid.name}"/>
     </div>
     <Keys
+      is_timed={@is_counting}
       on.answer={@watch.answer(value, now())}
       on.press={@watch.start(now())}
       on.away={@watch.pause(now())}

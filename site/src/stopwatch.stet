@@ -3,7 +3,7 @@ import ./reading { Reading }
 import ./run { Run, has_gained, run_ms }
 
 // If the page hasn't run for longer than this, the device was asleep and nobody was looking.
-const longest_gap = 3000
+pub const longest_gap = 3000
 
 pub type Stopwatch {
   pub readonly run: Run,
