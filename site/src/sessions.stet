@@ -9,6 +9,7 @@ import ./verdict { is_upheld, judge }
 pub type WholeRun = List<Trial> where it.size == trial_count
 
 pub data Session { key id: Int, solid: Solid, ended: Moment, trials: WholeRun }
+pub Session is Json
 
 pub fn Session.balance(self) -> Hint? {
   // The rule holds of what the screens are given, and not only of the verdict behind it.
