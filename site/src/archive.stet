@@ -1,9 +1,9 @@
 // Keeps the finished runs in this browser.
 import storage
-import ./sessions { History, WholeRun }
+import ./sessions { History, WholeRun, read_history }
 import ./solids { Solid }
 
-live saved = storage.slot("history", History {})
+live saved = storage.slot("history", History {}, from_text: read_history)
 
 pub live all = @saved.value.sessions
 

@@ -36,6 +36,25 @@ pub fn Session.balance(self) -> Hint? {
 pub data History { sessions: List<Session> = [], last_id: Int = 0 }
 pub History is Json
 
+pub fn read_history(text: Str) -> History? {
+  var history = json.decode_saved<History>(text) catch _ { try salvage(text) }
+
+  // If a new run were given a saved one's id, deleting either would delete both.
+  for session in history.sessions { history.last_id = max(history.last_id, session.id) }
+  history
+}
+
+// Reads each run by itself, so that one that's damaged doesn't cost the others.
+fn salvage(text: Str) -> History? {
+  saved = json.parse(text) catch _ { return none }
+  var history = History { last_id: saved.at("last_id").as_int() else 0 }
+  for item in try saved.at("sessions").as_list() {
+    if json.try_decode<Session>(item.json()) is some(session) { history.sessions.push(session) }
+  }
+
+  history
+}
+
 // Returns the new session's id.
 pub fn History.add(edit self, solid: Solid, ended: Moment, trials: WholeRun) -> Int {
   claim @sessions == old @sessions + [Session { id: result, solid, ended, trials }]
