@@ -42,8 +42,8 @@ These figures cover one simple model, whose viewers never hesitate or tire, and 
 
 **With no hint, both readings give exactly the same drawing.** The two readings are a solid and its mirror image in depth.
 
-- Proved, in `drawing.stet`: with no hint, both put every corner in the same place, with the same size and brightness. With any hint, the nearer of two corners is brighter and no smaller.
-- Only tested: building and turning the solids, and painting them, including that no wire covers another where they cross, and that with no hint the cube's two faces are equally large and light.
+- Proved, in `drawing.stet`: with no hint, both put every corner in the same place, with the same size and brightness. With any hint, the corner that's nearer in the hinted reading is brighter and no smaller.
+- Only tested: how much perspective a hint adds, building and turning the solids, and painting them, including that no wire covers another where they cross, and that with no hint the cube's two faces are equally large and light.
 
 **Every millisecond of a trial counts toward one reading or toward undecided.**
 

@@ -66,6 +66,18 @@ pub proof fn hints_tell_the_truth(near: Corner, far: Corner, reading: Reading, s
   )
 }
 
+// That holds of the dots that are painted, and for the face that the hint is said to be toward.
+pub proof fn hints_bring_their_face_forward(corners: [Corner], hint: Hint, near: Size, far: Size) {
+  require near < corners.size and far < corners.size
+  require (hint < 0 and corners[near].z > corners[far].z)
+    or (hint > 0 and corners[near].z < corners[far].z)
+
+  spec dots = draw_with_hint(corners, hint)
+  claim dots[near].light > dots[far].light and dots[near].size >= dots[far].size
+
+  hints_tell_the_truth(corners[near], corners[far], hinted_reading(hint), hint.abs())
+}
+
 proof fn smaller_divisor_gives_more(whole: Int, small: Int, large: Int) {
   require whole >= 0 and 0 < small <= large
   claim whole / small >= whole / large
