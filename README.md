@@ -55,7 +55,7 @@ These figures cover one simple model, whose viewers never hesitate or tire, and 
 
 **There's a balance point only if you've favored each reading at some setting.** You favored a reading if, over all the trials at one setting, you held it for longer than the other, and for at least a second. That's *upheld* if the reading is still ahead once the settings that are further toward it are counted in.
 
-- Proved, in `verdict.stet` and `sessions.stet`: there's a balance point exactly when amber was upheld at one setting and blue at one further toward blue, and it lies within such a pair. Adding a run to the history keeps its answers, and the other runs.
+- Proved, in `verdict.stet` and `sessions.stet`: there's a balance point exactly when amber was upheld at one setting and blue at one further toward blue, and it lies within such a pair. Adding a run to the history keeps its answers, and adding or removing one keeps the others.
 - Proved, in `tuning.stet`: a solid that you've tried gets the latest balance found on it, and an untried one gets the latest found on any, credited to that solid. If there's no such balance, it gets no hint.
 - Only tested: where in that range the balance falls, the choice of hints after the first, and saving and deleting runs in the browser.
 - Checked when saved runs are read: each has ten trials of exactly 8,000 ms. One that doesn't, or is otherwise damaged, is left out without a notice, and the rest are shown. At the next save, the browser's storage keeps a copy of the damaged text.

@@ -13,5 +13,5 @@ pub fn add(solid: Solid, trials: WholeRun) -> Int {
 }
 
 pub fn remove(id: Int) {
-  @saved.change(history => history.sessions.retain(session => session.id != id))
+  @saved.change(history => history.remove(id))
 }

@@ -34,6 +34,17 @@ test "a run is deleted only once that's confirmed" {
   expect tab.is_visible("No results yet")
 }
 
+test "deleting a run keeps those before it and after it" {
+  tab = open_after(
+    [(:tent, balanced_at(-20)), (:cube, always_amber()), (:star, balanced_at(30))],
+    "/results",
+  )
+  tab.click("Delete run 2")
+  tab.click("Delete")
+  tab.reload()
+  expect tab.texts(css(".finding")) == ["Star, 30% toward blue", "Tent, 20% toward amber"]
+}
+
 test "two tabs that finish together both keep their runs" {
   set_time_limit(120s)
   (first, second) = (open("/measure/cube"), open("/measure/star"))

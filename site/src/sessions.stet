@@ -66,3 +66,11 @@ pub fn History.add(edit self, solid: Solid, ended: Moment, trials: WholeRun) -> 
   @sessions.push(Session { id: @last_id, solid, ended, trials })
   @last_id
 }
+
+pub fn History.remove(edit self, id: Int) {
+  // That run goes, and no other does. Its id stays used.
+  claim @sessions == (old @sessions).filter(session => session.id != id)
+  claim @last_id == old @last_id
+
+  @sessions.retain(session => session.id != id)
+}
