@@ -16,6 +16,13 @@ The page is written in Stet, whose pages are experimental, and has been tried on
     stet test --thorough --scripts   # runs the tests; needs Chromium
     stet release                     # writes the site to site/dist
 
+## Open questions for the owner
+
+- **Should a rough guess count as a balance point?** A viewer whom hints don't sway still favors each reading by chance, and so usually gets one. The results call a nearly flat curve's balance a rough guess, but the gallery says "Balanced". Withholding it would also cost some weakly swayed viewers theirs.
+- **Is 80 seconds enough?** A weakly swayed viewer is often missed by eight points or more (see the table below). A longer run, or pooling a solid's runs, should come closer.
+- **Should a run outlast a crash?** A browser that's killed can lose a run that finished in the last minute. Stet's `:unsent` storage would keep it, but the saved runs would have to move there, where an older release can't see them.
+- **Should "Leave this run?" pause the run?** Unless the browser takes the focus to ask, a viewer who stays within three seconds has that time counted, and a key that they let go meanwhile may still count as held. The page could pause at any click on a link, but it isn't told of Back.
+
 ## How it measures
 
 A *hint* is perspective and shading that support one reading. At 100%, the eye is four of the solid's radii away, and at 50% it's twice as far.
@@ -36,7 +43,7 @@ How close it comes depends mostly on how strongly hints sway you. `run.tests` gi
 
 So a run is nearly always within eight points only for a strongly swayed viewer. It can also name a favorite that isn't there. Given a true balance of 0, the first viewer was told of one in 4 runs of 100, and the last in 12. One who's like the first, but holds each reading for 8 s, was told of one in 24.
 
-These figures cover one simple model, whose viewers never hesitate or tire, and feel each hint without its glide. People may do worse. Another model of the last viewer, which isn't in this project, missed by eight points or more about half the time.
+These figures cover one simple model, whose viewers never hesitate or tire, and feel each hint without its glide. People may do worse.
 
 ## The rules that it keeps
 
@@ -64,7 +71,7 @@ What the screens show is only tested, by reading back their words, figures, char
 
 ## Where the brief was silent
 
-- The clock starts at your first key. It stops if you pause, leave the window, open the right-click menu or press Command, and a pause is no part of a trial. Nor is a gap of over three seconds in which the page didn't run, as when a laptop sleeps, which also pauses it.
+- The clock starts at your first key. It stops if you pause, leave the window, open the right-click menu or press Command, and a pause is no part of a trial. Nor is a gap of over three seconds in which the page didn't run, as when a laptop sleeps, which also pauses it. The page goes by the date for that too, so setting the date forward pauses a run.
 - A fresh press of either key ends a pause, even if the other is still down. Letting go never does.
 - A key that's pressed with Ctrl, Alt or Command isn't an answer.
 - A run that you leave partway isn't kept.
