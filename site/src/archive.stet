@@ -12,6 +12,4 @@ pub fn add(solid: Solid, trials: WholeRun) -> Int {
   @saved.change(history => history.add(solid, now, trials))
 }
 
-pub fn remove(id: Int) {
-  @saved.change(history => history.remove(id))
-}
+pub fn remove(id: Int) { @saved.change(history => history.remove(id)) }
