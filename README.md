@@ -7,7 +7,7 @@ A wire solid has an amber face and a blue one, and you can see either in front w
 3. **Read your results:** your balance point, a timeline of your flips, and where each millisecond went.
 4. **Visit the gallery,** where the solids are drawn with your balance. Spin them, or open one and slide its hint.
 
-Finished runs are kept in your browser, and nothing is sent anywhere.
+Finished runs are kept in your browser, and nothing is sent anywhere. A browser that's killed may lose a run that finished in its last minute.
 
 The page is written in Stet, whose pages are experimental, and has been tried only in Chromium.
 
@@ -19,8 +19,6 @@ The page is written in Stet, whose pages are experimental, and has been tried on
 ## Open questions for the owner
 
 - **Should a rough guess count as a balance point?** A viewer whom hints don't sway still favors each reading by chance, and so usually gets one. The results call a nearly flat curve's balance a rough guess, but the gallery says "Balanced". Withholding it would also cost some weakly swayed viewers theirs.
-- **Is 80 seconds enough?** A weakly swayed viewer is often missed by eight points or more (see the table below). A longer run, or pooling a solid's runs, should come closer.
-- **Should a run outlast a crash?** A browser that's killed can lose a run that finished in the last minute. Stet's `:unsent` storage would keep it, but the saved runs would have to move there, where an older release can't see them.
 - **Should "Leave this run?" pause the run?** Unless the browser takes the focus to ask, a viewer who stays within three seconds has that time counted, and a key that they let go meanwhile may still count as held. The page could pause at any click on a link, but it isn't told of Back.
 
 ## How it measures
@@ -75,8 +73,10 @@ What the screens show is only tested, by reading back their words, figures, char
 - A fresh press of either key ends a pause, even if the other is still down. Letting go never does.
 - A key that's pressed with Ctrl, Alt or Command isn't an answer.
 - A run that you leave partway isn't kept.
+- Each run is judged by itself, and runs are never combined.
 - A flip is a change from one reading to the other, with or without undecided time between them.
 - The results name a favorite only if the balance is over five points from 0, and the curve gives that reading at least 60% of the time with no hint.
+- When one reading stayed your favorite, the advice ends by saying which key is which, in case you swapped them.
 - In the gallery, each solid has its latest balance. One that you haven't tried borrows the latest from any solid, and is labeled a guess. One whose runs found no balance gets no hint.
 
 ## Stet's parts
