@@ -32,6 +32,10 @@ test "a viewer who never flips gets no balance point" {
   expect tab.texts(css("h1")) == ["Blue stayed your favorite."]
   expect tab.texts(css(".stats dd")) == ["0", "0.0 s", "80.0 s", "0.0 s"]
   expect tab.texts(css(".summary figcaption")) == ["Star, no hint"]
+  expect tab.texts(css(".summary p.muted")) == [
+    "On the first screen, hold the amber key to see the other reading, and try to keep it as you "
+      + "let go. The left key is for amber, and the right one for blue.",
+  ]
 }
 
 test "a viewer whose first impression never returns gets no balance point" {

@@ -65,14 +65,16 @@ pub fn explanation(verdict: Verdict, solid: Solid) -> Text {
 }
 
 pub fn advice(verdict: Verdict) -> Text {
+  // Swapped keys look like a favorite that won't give way, or like going against the hints.
+  which_key = "The left key is for amber, and the right one for blue."
+
   match verdict {
     :balanced(found) if found.width >= loose_width =>
       "The hints barely swayed you, so this is only a rough guess."
     :balanced(_) => "One run gives an estimate. Measure again to see how steady it is."
     :one_sided(favorite) => "On the first screen, hold the {favorite.other().name} key to see the "
-      + "other reading, and try to keep it as you let go."
-    :backward => "That can happen by chance, so measure again. The left key is for amber, and the "
-      + "right one for blue."
+      + "other reading, and try to keep it as you let go. {which_key}"
+    :backward => "That can happen by chance, so measure again. {which_key}"
     :undecided => "Keep a key held down for as long as its face seems nearer. Taps aren’t enough."
   }
 }

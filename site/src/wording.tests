@@ -25,3 +25,8 @@ test "a nearly flat curve is called a rough guess" {
   expect advice(balanced(20, width: 70.0)).contains("rough guess")
   expect not advice(balanced(20, width: 50.0)).contains("rough guess")
 }
+
+test "a viewer who may have swapped the keys is told which is which" {
+  expect advice(each(Verdict.one_sided(:amber), :one_sided(:blue), :backward))
+    .ends_with(". The left key is for amber, and the right one for blue.")
+}
