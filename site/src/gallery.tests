@@ -1,6 +1,6 @@
-import test_tabs { css, role, wait }
+import test_tabs { BrowserTab, css, role, wait }
 import ./samples { always_amber, balanced_at }
-import ./viewer { open, open_after, shows_cube_with }
+import ./viewer { open, open_after, run_at, shows_cube_with }
 
 with test_tabs
 
@@ -47,6 +47,48 @@ test "a borrowed hint is drawn too, until the hints are switched off" {
 
 test "a run with no balance point doesn't make the gallery call itself balanced" {
   expect open_after([(:cube, always_amber())], "/gallery").is_visible("Not balanced for you yet")
+}
+
+fn expect_no_balance(tab: BrowserTab) {
+  tab.click("Gallery")
+  expect tab.texts(css(".caption"))
+    == ["No balance point found, so no hint"] + List<Text>.filled(5, "Not measured, so no hint")
+  expect tab.texts(css("h1")) == ["Not balanced for you yet"] and shows_cube_with(tab, cube(), 0)
+}
+
+test "a run in which the hints barely swayed the viewer balances no solid" {
+  set_time_limit(120s)
+  tab = open("/measure/cube")
+  run_at(tab, 4100)
+  expect_no_balance(tab)
+}
+
+test "a run with a little more sway does, though it names no favorite" {
+  set_time_limit(120s)
+  tab = open("/measure/cube")
+  run_at(tab, 4600)
+  expect tab.texts(css("h1")) == ["You have no clear favorite."]
+  tab.click("See your gallery")
+  expect tab.texts(css(".caption"))[0] == "Balanced at 11% toward blue"
+}
+
+test "an earlier balance stays in use after a run that barely swayed, until it's deleted" {
+  set_time_limit(120s)
+  tab = open("/measure/cube")
+  run_at(tab, 6000)
+  expect tab.texts(css("h1")) == ["You favor amber. A hint of 11% evens it out."]
+  tab.click("Measure again")
+  tab.click("Measure me on the cube")
+  run_at(tab, 4100)
+  tab.reload()
+  tab.click("Gallery")
+  expect tab.texts(css(".caption"))
+    == ["Balanced at 11% toward blue"]
+      + List<Text>.filled(5, "A guess from your cube: 11% toward blue")
+  tab.click("Results")
+  tab.click("Delete run 1")
+  tab.click("Delete")
+  expect_no_balance(tab)
 }
 
 test "the solids spin, and come back to rest" {

@@ -1,5 +1,5 @@
 import test_tabs { BrowserTab, css, wait }
-import ./viewer { hold, open, shows_cube_with }
+import ./viewer { hold, open, run_at, shows_cube_with }
 
 with test_tabs
 
@@ -44,6 +44,25 @@ test "a viewer whose first impression never returns gets no balance point" {
   hold(tab, "left", 8s)
   hold(tab, "right", 74s)
   expect tab.texts(css("h1")) == ["The hints didn’t settle it."]
+  expect tab.texts(css(".finding")) == ["Cube, no balance point"]
+}
+
+test "a viewer whom the hints barely swayed gets a whole report, with no balance point" {
+  set_time_limit(120s)
+  tab = open("/measure/cube")
+  run_at(tab, each(4100, 4400))
+  expect tab.texts(css("h1")) == ["The hints barely swayed you."]
+  expect tab.texts(css(".summary p")) == [
+    "There’s no balance point, because your answers changed too little as the hints changed.",
+    "Follow what you see without forcing a flip, and measure again.",
+  ]
+  expect tab.texts(css(".summary a")) == ["Measure again"]
+  expect tab.texts(css(".summary figcaption")) == ["Cube, no hint"]
+  expect shows_cube_with(tab, css(".summary canvas"), 0)
+  expect tab.texts(css(".stats dd")) == ["19", "40.0 s", "40.0 s", "0.0 s"]
+  expect tab.count(css(".plot circle")) == 10 and tab.count(css("tbody tr")) == 10
+  expect tab.count(css(".balance")) == 0 and tab.count(css(".plot polyline")) == 0
+  expect not tab.screen().contains("your balance")
   expect tab.texts(css(".finding")) == ["Cube, no balance point"]
 }
 

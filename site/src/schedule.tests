@@ -28,3 +28,13 @@ test "when a reading's win is undone, the hints go further toward it" {
   expect next_hint([held(0, amber: 8000), held(25, blue: 8000), held(-8, blue: 8000)]) == -33
   expect next_hint([held(0, blue: 8000), held(-25, amber: 8000), held(8, amber: 8000)]) == 33
 }
+
+test "hints close in on a curve's center even while it's too flat to give a balance" {
+  var trials = List<Trial>()
+  for _ in 0..5 {
+    trials.push(held(next_hint(trials), amber: 4100, blue: 3900))
+    trials.push(held(next_hint(trials), amber: 3900, blue: 4100))
+  }
+
+  expect trials.map(trial => Int(trial.hint)) == [0, 25, -8, 27, -5, 24, -1, 20, 2, 18]
+}

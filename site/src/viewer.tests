@@ -27,6 +27,18 @@ pub fn hold(tab: BrowserTab, key: Str, time: Duration) {
   tab.key_up(key)
 }
 
+// Takes a run through to its results. Each trial is amber and then blue. Amber lasts `ms` in the
+// odd trials, and blue does in the even ones.
+pub fn run_at(tab: BrowserTab, ms: Int) {
+  for number in 1..=10 {
+    amber = Duration.from_ms(if number % 2 == 1 { ms } else { 8000 - ms })
+    hold(tab, "left", amber)
+    hold(tab, "right", 8s - amber)
+  }
+
+  wait(2s)
+}
+
 // Whether a canvas has a cube with this hint, to within a few points. It looks for the top right
 // corner of the amber face, which is at (0.266, -0.279, 0.923) radii, and goes by its brightness
 // there.
