@@ -53,6 +53,17 @@ test "a first impression that never returns isn't a balance point, and the hints
   expect run.finished.last()?.hint == -100
 }
 
+// The claims take the curve's fit on trust, so this goes by the answers alone.
+test "answers that stay near even in every trial never give a balance point" (leads: [i8; 10]) {
+  var run = Run()
+  for lead in leads {
+    run.record(:amber, 4000 + Int(lead))
+    run.record(:blue, 4000 - Int(lead))
+  }
+
+  expect run.is_over() and judge(run.finished).balance() is none
+}
+
 // A made-up viewer. At their balance they hold each reading for about `hold_ms`, and `sway` points
 // of hint its way make that 2.7 times as long. Their keys follow what they see `late_ms` later.
 // In the trial whose index is `odd_trial`, they give the opposite answers.

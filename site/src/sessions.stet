@@ -4,7 +4,7 @@ import ./reading { Hint }
 import ./run { trial_count }
 import ./solids { Solid }
 import ./trial { Trial }
-import ./verdict { is_upheld, judge }
+import ./verdict { is_barely_swayed, is_upheld, judge }
 
 pub type WholeRun = List<Trial> where it.size == trial_count
 
@@ -19,6 +19,7 @@ pub fn Session.balance(self) -> Hint? {
     }) and (any trial in @trials { trial.hint >= hint and is_upheld(@trials, trial.hint, :blue) })
   }
 
+  claim if is_barely_swayed(@trials) { result is none }
   claim if result is none {
     every a in @trials {
       every b in @trials {

@@ -91,6 +91,9 @@ pub fn judge(trials: [Trial]) -> Verdict {
       })
   }
 
+  // Nor is it given to a viewer whom the hints barely swayed.
+  claim if result is :balanced(_) { not is_barely_swayed(trials) }
+
   // Nor is it withheld from a viewer who followed the hints.
   claim if result is :backward {
     every a in trials {
@@ -131,4 +134,14 @@ pub spec fn is_upheld(trials: [Trial], hint: Hint, winner: Reading) -> Bool {
   onward =
     trials.filter(trial => if winner == :blue { trial.hint >= hint } else { trial.hint <= hint })
   is_favored(trials, hint, winner) and ms_toward(onward, winner) > ms_toward(onward, loser)
+}
+
+// Whether the upheld settings leave room for a balance, but the likeliest curve is nearly flat.
+pub spec fn is_barely_swayed(trials: [Trial]) -> Bool {
+  amber = trials.filter(trial => is_upheld(trials, trial.hint, :amber)).map(trial => trial.hint)
+  blue = trials.filter(trial => is_upheld(trials, trial.hint, :blue)).map(trial => trial.hint)
+  amber.min() is some(low)
+    and blue.max() is some(high)
+    and low <= high
+    and curve.fit(trials, low, high).width >= 70.0
 }
