@@ -18,7 +18,6 @@ The page is written in Stet, whose pages are experimental, and has been tried on
 
 ## Open questions for the owner
 
-- **Should a rough guess count as a balance point?** A viewer whom hints don't sway still favors each reading by chance, and so usually gets one. The results call a nearly flat curve's balance a rough guess, but the gallery says "Balanced". Withholding it would also cost some weakly swayed viewers theirs.
 - **Should "Leave this run?" pause the run?** Unless the browser takes the focus to ask, a viewer who stays within three seconds has that time counted, and a key that they let go meanwhile may still count as held. The page could pause at any click on a link, but it isn't told of Back.
 
 ## How it measures
@@ -27,19 +26,23 @@ A *hint* is perspective and shading that support one reading. At 100%, the eye i
 
 A run is ten trials of eight seconds. The first has no hint. Hints then grow against your favorite until it gives way, and close in from both sides. The balance point is where an S-shaped curve, fitted to your answers, makes both readings equally common.
 
+A nearly flat curve gives no balance point, and the results say "The hints barely swayed you." That's a curve that takes 70 points of hint or more to go from even to 73%. The run is kept, with its timeline, dots and table, but it names no favorite, and the gallery goes on using any earlier balance. Runs that were saved earlier are judged in the same way. During a run, the hints close in on the curve's center however flat it is.
+
 It's an estimate, and hasn't been checked on people. Nothing corrects for your reaction time, or for the half second in which each trial glides to its hint.
 
 How close it comes depends mostly on how strongly hints sway you. `run.tests` gives each of these made-up viewers 600 runs, with true balances from 70% toward amber to 80% toward blue. *Sway* is how many points of hint make them hold a reading 2.7 times as long.
 
-| Sway | Answers | Holds a reading for about | Runs with no balance | Runs that miss by eight points or more | Worst miss |
-|-|-|-|-|-|-|
-| 30 points | at once | 2.5 s | 0 | 1% | 9 points |
-| 30 points | 400 ms late | 2.5 s | 1 | 1% | 9 points |
-| 30 points | the wrong way round in the first trial | 2.5 s | 2 | 14% | 20 points |
-| 80 points | at once | 2.5 s | 4 | 32% | 25 points |
-| 80 points | 400 ms late | 3 s | 6 | 39% | 29 points |
+| Sway | Answers | Holds a reading for about | Runs too flat for a balance | Other runs with no balance | Runs that miss by eight points or more | Worst miss |
+|-|-|-|-|-|-|-|
+| 30 points | at once | 2.5 s | 0 | 0 | 5 | 9 points |
+| 30 points | 400 ms late | 2.5 s | 0 | 1 | 5 | 9 points |
+| 30 points | the wrong way round in the first trial | 2.5 s | 139 | 2 | 53 | 14 points |
+| 80 points | at once | 2.5 s | 57 | 4 | 171 | 25 points |
+| 80 points | 400 ms late | 3 s | 51 | 6 | 201 | 23 points |
 
 So a run is nearly always within eight points only for a strongly swayed viewer. It can also name a favorite that isn't there. Given a true balance of 0, the first viewer was told of one in 4 runs of 100, and the last in 12. One who's like the first, but holds each reading for 8 s, was told of one in 24.
+
+One run can't always tell chance from sway. A viewer whom hints don't sway at all still gets a balance in 131 runs of 600 if they hold each reading for about 2.5 s, and in 569 if they hold it for about 8 s, as long as a trial.
 
 These figures cover one simple model, whose viewers never hesitate or tire, and feel each hint without its glide. People may do worse.
 
@@ -58,11 +61,11 @@ These figures cover one simple model, whose viewers never hesitate or tire, and 
 - Proved, in `trial.stet`: each of the three totals is the number of milliseconds recorded for that answer, and together they come to 8,000 for each trial. Every flip is found at its time, and nothing else is called one.
 - Only tested: that the page makes those calls at the right moments. That's following the keys and fingers, calling `start` for a fresh press and never for a release, and pausing for Escape, the button, Command, the browser's right-click menu, a sleep, a hidden tab or a window that loses the focus.
 
-**There's a balance point only if you've favored each reading at some setting.** You favored a reading if, over all the trials at one setting, you held it for longer than the other, and for at least a second. That's *upheld* if the reading is still ahead once the settings that are further toward it are counted in.
+**There's a balance point only if you've favored each reading at some setting, and never if the hints barely swayed you.** You favored a reading if, over all the trials at one setting, you held it for longer than the other, and for at least a second. That's *upheld* if the reading is still ahead once the settings that are further toward it are counted in.
 
-- Proved, in `verdict.stet` and `sessions.stet`: there's a balance point exactly when amber was upheld at one setting and blue at one further toward blue, and it lies within such a pair. Adding a run to the history keeps its answers, and adding or removing one keeps the others.
+- Proved, in `verdict.stet` and `sessions.stet`: there's a balance point exactly when amber was upheld at one setting and blue at one further toward blue, and the fitted curve isn't nearly flat. It lies within such a pair. Adding a run to the history keeps its answers, and adding or removing one keeps the others.
 - Proved, in `tuning.stet`: a solid that you've tried gets the latest balance found on it, and an untried one gets the latest found on any, credited to that solid. If there's no such balance, it gets no hint.
-- Only tested: where in that range the balance falls, the choice of hints after the first, and saving and deleting runs in the browser.
+- Only tested: fitting the curve, which decides how flat it is and where in that range the balance falls. So are the choice of hints after the first, and saving and deleting runs in the browser.
 - Checked when saved runs are read: each has ten trials of exactly 8,000 ms. One that doesn't, or is otherwise damaged, is left out without a notice, and the rest are shown. At the next save, the browser's storage keeps a copy of the damaged text.
 
 What the screens show is only tested, by reading back their words, figures, charts and pixels. The proofs are about calls that return, and don't show that nothing panics.

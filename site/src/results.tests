@@ -49,8 +49,11 @@ test "a viewer whose first impression never returns gets no balance point" {
 
 test "a viewer whom the hints barely swayed gets a whole report, with no balance point" {
   set_time_limit(120s)
+
+  // The second run tries a hint of 25 twice, and those trials share a dot.
+  (ms, dots) = each((4100, 10), (4400, 9))
   tab = open("/measure/cube")
-  run_at(tab, each(4100, 4400))
+  run_at(tab, ms)
   expect tab.texts(css("h1")) == ["The hints barely swayed you."]
   expect tab.texts(css(".summary p")) == [
     "There’s no balance point, because your answers changed too little as the hints changed.",
@@ -60,7 +63,7 @@ test "a viewer whom the hints barely swayed gets a whole report, with no balance
   expect tab.texts(css(".summary figcaption")) == ["Cube, no hint"]
   expect shows_cube_with(tab, css(".summary canvas"), 0)
   expect tab.texts(css(".stats dd")) == ["19", "40.0 s", "40.0 s", "0.0 s"]
-  expect tab.count(css(".plot circle")) == 10 and tab.count(css("tbody tr")) == 10
+  expect tab.count(css(".plot circle")) == dots and tab.count(css("tbody tr")) == 10
   expect tab.count(css(".balance")) == 0 and tab.count(css(".plot polyline")) == 0
   expect not tab.screen().contains("your balance")
   expect tab.texts(css(".finding")) == ["Cube, no balance point"]

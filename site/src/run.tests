@@ -96,46 +96,62 @@ test "a run finds a prompt, strongly swayed viewer's balance to within eight poi
 // The hints grow in steps of 25 points, so a run that's further out than that stopped looking.
 test "whichever trial misleads it, a run goes on to look near the true balance" {
   set_time_limit(120s)
-  var found_none = 0
+  var flat = 0, found_none = 0
   for balance in [-70, -30, 0, 12, 45, 80] {
     for odd_trial in 0..10 {
       for seed in 0..5 {
-        match measure(Viewer { odd_trial }, balance, seed).balance() {
-          some(found) => expect (found - balance).abs() <= 25
-          none => found_none += 1
+        match measure(Viewer { odd_trial }, balance, seed) {
+          :balanced(found) => expect (found.center - balance).abs() <= 25
+          :flat(found) => {
+            expect (found.center - balance).abs() <= 25
+            flat += 1
+          }
+          else => found_none += 1
         }
       }
     }
   }
 
-  // One of these 300 runs ends before it has tried a hint beyond the balance.
-  expect found_none == 1
+  // One of these 300 runs ends before it has tried a hint beyond the balance. In six, the odd trial
+  // flattens the curve too much for a balance point.
+  expect found_none == 1 and flat == 6
 }
 
-// Of 600 runs, how many found no balance, how many missed the true one by eight points or more, and
-// the worst miss.
-fn misses(viewer: Viewer) -> (Int, Int, Int) {
-  distances = [-70, -30, 0, 12, 45, 80].flat_map(balance => {
-    List
-      .filled_by(100, seed => measure(viewer, balance, seed))
-      .filter_map(outcome => outcome.balance().map(found => (found - balance).abs()))
-  })
+// Of 600 runs, how many were too flat for a balance, how many others found none, how many missed
+// the true one by eight points or more, and the worst miss.
+fn misses(viewer: Viewer) -> (Int, Int, Int, Int) {
+  var flat = 0, distances = List<Int>()
+  for balance in [-70, -30, 0, 12, 45, 80] {
+    for seed in 0..100 {
+      outcome = measure(viewer, balance, seed)
+      if outcome is :flat(_) { flat += 1 }
+      if outcome.balance() is some(found) { distances.push((found - balance).abs()) }
+    }
+  }
 
   worst = distances.max() else panic("no balance was found")
-  (600 - distances.size, distances.count(miss => miss >= 8), worst)
+  (flat, 600 - flat - distances.size, distances.count(miss => miss >= 8), worst)
 }
 
-// README.md quotes the figures in these two tests, so change it with them.
+// README.md quotes the figures in these three tests, so change it with them.
 test "a run is less accurate for a viewer who is harder to sway" {
   set_time_limit(120s)
-  (viewer, found_none, count, worst) = each(
-    (Viewer {}, 0, 5, 9),
-    (Viewer { late_ms: 400 }, 1, 5, 9),
-    (Viewer { odd_trial: 0 }, 2, 82, 20),
-    (Viewer { sway: 80.0 }, 4, 190, 25),
-    (sluggish, 6, 233, 29),
+  (viewer, flat, found_none, count, worst) = each(
+    (Viewer {}, 0, 0, 5, 9),
+    (Viewer { late_ms: 400 }, 0, 1, 5, 9),
+    (Viewer { odd_trial: 0 }, 139, 2, 53, 14),
+    (Viewer { sway: 80.0 }, 57, 4, 171, 25),
+    (sluggish, 51, 6, 201, 23),
   )
-  expect misses(viewer) == (found_none, count, worst)
+  expect misses(viewer) == (flat, found_none, count, worst)
+}
+
+test "a viewer whom hints don't sway can still get a balance by chance" {
+  set_time_limit(120s)
+  (hold_ms, times) = each((2500.0, 131), (8000.0, 569))
+  viewer = Viewer { hold_ms, sway: F64.infinity() }
+  outcomes = List.filled_by(600, seed => measure(viewer, 0, seed))
+  expect outcomes.count(outcome => outcome.balance() is not none) == times
 }
 
 test "a viewer who has no favorite is sometimes told of one" {
@@ -145,10 +161,22 @@ test "a viewer who has no favorite is sometimes told of one" {
 
 test "weak sway or strong, a false favorite is seldom named, and a real one usually is" {
   set_time_limit(120s)
-  viewer = Viewer { sway: each(10.0, 50.0, 80.0), late_ms: each(0, 400) }
+  (sway, late_ms, flat_amber, flat_blue) = each(
+    (10.0, 0, 0, 0),
+    (10.0, 400, 0, 0),
+    (50.0, 0, 0, 1),
+    (50.0, 400, 0, 0),
+    (80.0, 0, 0, 21),
+    (80.0, 400, 2, 25),
+  )
+  viewer = Viewer { sway, late_ms }
   expect times_told(viewer, 0, "You favor") <= 15
-  expect times_told(viewer, 45, "You favor amber") >= 85
-  expect times_told(viewer, -45, "You favor blue") >= 85
+
+  // A run whose curve is too flat names no favorite, so those are counted exactly.
+  for (balance, favorite, flat) in [(45, "amber", flat_amber), (-45, "blue", flat_blue)] {
+    expect times_told(viewer, balance, "The hints barely swayed you.") == flat
+    expect times_told(viewer, balance, "You favor {favorite}") >= 85 - flat
+  }
 }
 
 // Of 100 runs, how many have a headline that begins with these words.

@@ -6,8 +6,13 @@ import ./trial { Tally, Trial, ms_toward, tally }
 // A stray tap on a key doesn't make a favorite.
 pub const least_favor_ms = 1000
 
+// A curve that's this wide is nearly flat, so its center could easily be somewhere else.
+const flat_width = 70.0
+
 pub type Verdict =
   | balanced(Curve)
+  // The hints barely swayed the viewer. This curve can aim the next hint, but isn't to be shown.
+  | flat(Curve)
   // Only this reading was ever favored.
   | one_sided(Reading)
   // Each was favored, but one of them gave way as the hints moved further toward it.
@@ -66,7 +71,7 @@ pub fn judge(trials: [Trial]) -> Verdict {
   spec has_blue = any trial in trials { is_favored(trials, trial.hint, :blue) }
 
   // There's a balance point only if the viewer has favored each reading at some setting.
-  claim (result is :balanced(_) | :backward) == (has_amber and has_blue)
+  claim (result is :balanced(_) | :flat(_) | :backward) == (has_amber and has_blue)
   claim (result is :one_sided(:amber)) == (has_amber and not has_blue)
   claim (result is :one_sided(:blue)) == (has_blue and not has_amber)
 
@@ -92,9 +97,9 @@ pub fn judge(trials: [Trial]) -> Verdict {
   }
 
   // Nor is it given to a viewer whom the hints barely swayed.
-  claim if result is :balanced(_) { not is_barely_swayed(trials) }
+  claim (result is :flat(_)) == is_barely_swayed(trials)
 
-  // Nor is it withheld from a viewer who followed the hints.
+  // Nor is it withheld from any other viewer who followed the hints.
   claim if result is :backward {
     every a in trials {
       every b in trials {
@@ -108,7 +113,8 @@ pub fn judge(trials: [Trial]) -> Verdict {
   if hints_upholding(trials, :amber).min() is some(low)
       and hints_upholding(trials, :blue).max() is some(high)
       and low <= high {
-    return :balanced(curve.fit(trials, low, high))
+    found = curve.fit(trials, low, high)
+    return if found.width >= flat_width { :flat(found) } else { :balanced(found) }
   }
 
   match (ever_favors(trials, :amber), ever_favors(trials, :blue)) {

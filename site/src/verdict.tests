@@ -42,3 +42,10 @@ test "the balance is nearer the setting that was nearer to even" {
   // The odds on blue are 1 to 9 and then 3 to 1, so they're even two thirds of the way along.
   expect balance([held(-60, amber: 7200, blue: 800), held(9, amber: 2000, blue: 6000)]) == -14
 }
+
+test "a curve that's 70 points wide is too flat for a balance point, and one of 50 isn't" {
+  flat = judge([held(-70, amber: 5848, blue: 2152), held(70, amber: 2152, blue: 5848)])
+  expect flat == :flat(Curve { center: 0, width: 70.0 }) and flat.balance() is none
+  expect judge([held(-50, amber: 5848, blue: 2152), held(50, amber: 2152, blue: 5848)])
+    == :balanced(Curve { center: 0, width: 50.0 })
+}

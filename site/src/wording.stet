@@ -13,9 +13,6 @@ const even_within = 5
 // time with no hint.
 const clear_share = 0.6
 
-// A curve that's this wide is nearly flat, so its center could easily be somewhere else.
-const loose_width = 70.0
-
 pub fn hint_text(hint: Hint) -> Text {
   if hint == 0 { "no hint" } else { "{hint.abs()}% toward {hinted_reading(hint).name}" }
 }
@@ -46,6 +43,7 @@ pub fn headline(verdict: Verdict) -> Text {
       favorite = hinted_reading(found.center).other()
       "You favor {favorite.name}. A hint of {found.center.abs()}% evens it out."
     }
+    :flat(_) => "The hints barely swayed you."
     :one_sided(favorite) => "{favorite.title} stayed your favorite."
     :backward => "The hints didn’t settle it."
     :undecided => "Neither face won."
@@ -56,6 +54,8 @@ pub fn explanation(verdict: Verdict, solid: Solid) -> Text {
   match verdict {
     :balanced(found) => "Your balance point is {hint_text(found.center)}, where each face should "
       + "seem nearer half the time. {perspective(solid, found.center)}"
+    :flat(_) =>
+      "There’s no balance point, because your answers changed too little as the hints changed."
     :one_sided(favorite) => "There’s no balance point, because you didn’t favor "
       + "{favorite.other().name} at any setting."
     :backward => "There’s no balance point, because a face that you favored at one setting lost "
@@ -69,9 +69,8 @@ pub fn advice(verdict: Verdict) -> Text {
   which_key = "The left key is for amber, and the right one for blue."
 
   match verdict {
-    :balanced(found) if found.width >= loose_width =>
-      "The hints barely swayed you, so this is only a rough guess."
     :balanced(_) => "One run gives an estimate. Measure again to see how steady it is."
+    :flat(_) => "Follow what you see without forcing a flip, and measure again."
     :one_sided(favorite) => "On the first screen, hold the {favorite.other().name} key to see the "
       + "other reading, and try to keep it as you let go. {which_key}"
     :backward => "That can happen by chance, so measure again. {which_key}"

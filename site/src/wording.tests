@@ -12,6 +12,11 @@ test "the favorite is the reading that the balancing hint works against" {
 
 test "answers that were all but even with no hint don't make a favorite" {
   trials = [held(0, amber: 4200, blue: 3800), held(30, amber: 3800, blue: 4200)]
+  expect headline(judge(trials)) == "The hints barely swayed you."
+}
+
+test "nor does a lead of under 60%, even where there's a balance point" {
+  trials = [held(0, amber: 4600, blue: 3400), held(30, amber: 3400, blue: 4600)]
   expect judge(trials).balance() == 15
   expect headline(judge(trials)) == "You have no clear favorite."
 }
@@ -19,11 +24,6 @@ test "answers that were all but even with no hint don't make a favorite" {
 test "a weaker hint is a view from further away" {
   expect distance(100) == "20 cm" and distance(-23) == "87 cm" and distance(8) == "2.5 m"
   expect distance(0) == "infinitely far"
-}
-
-test "a nearly flat curve is called a rough guess" {
-  expect advice(balanced(20, width: 70.0)).contains("rough guess")
-  expect not advice(balanced(20, width: 50.0)).contains("rough guess")
 }
 
 test "a viewer who may have swapped the keys is told which is which" {
