@@ -1,4 +1,4 @@
-import test_tabs { BrowserTab, role, wait }
+import test_tabs { BrowserTab, css, role, wait }
 import ./viewer { hold, open, ribbon }
 import ./wall_clock { WallClock }
 
@@ -33,7 +33,7 @@ test "opening the browser's menu pauses the run" {
   expect ribbon(tab) == ["amber 2.0"] and tab.is_visible("Paused")
 }
 
-type Interruption = menu | hidden_tab | lost_focus | command
+type Interruption = menu | hidden_tab | lost_focus | command | refused_reload
 
 fn interrupt(tab: BrowserTab, interruption: Interruption) {
   match interruption {
@@ -44,14 +44,29 @@ fn interrupt(tab: BrowserTab, interruption: Interruption) {
     }
     :lost_focus => tab.press_in("Pause", "tab")
     :command => tab.press("meta")
+    // A test's tab always agrees to a reload, so this sends just the event that asks.
+    :refused_reload => tab.fire_event(css("html"), "beforeunload")
   }
 }
 
-// Interrupts a run two seconds in. A key that's down never comes up, since the page wouldn't have
-// heard it.
-fn expect_answer_to_end(answer: Str, interruption: fn(BrowserTab)) {
-  tab = open("/measure/cube")
-  if answer == "amber" { tab.key_down("left") } else { tab.press("left") }
+table Held | answer: Str {
+  key      | "amber"
+  finger   | "amber"
+  nothing  | "undecided"
+}
+
+// Interrupts a run two seconds in. A key or a finger that's down never comes up, since the page
+// wouldn't have heard it.
+fn expect_answer_to_end(held: Held, interruption: fn(BrowserTab)) {
+  tab = open("/")
+  tab.set_allowed(:dialogs, false)
+  tab.click("Measure me on the cube")
+  match held {
+    :key => tab.key_down("left")
+    :finger => tab.finger_down("Amber is nearer", 20.0, 20.0, finger: 2)
+    :nothing => tab.press("left")
+  }
+
   wait(2s)
   interruption(tab)
   wait(2s)
@@ -60,17 +75,40 @@ fn expect_answer_to_end(answer: Str, interruption: fn(BrowserTab)) {
   hold(tab, "right", 1s)
   wait(500ms)
   tab.press("escape")
-  expect ribbon(tab) == ["{answer} 2.0", "blue 1.0", "undecided 0.5"]
+  expect ribbon(tab) == ["{held.answer} 2.0", "blue 1.0", "undecided 0.5"]
 }
 
 test "whatever interrupts a run, no more time goes to the answer that was held" {
-  set_time_limit(120s)
+  set_time_limit(300s)
   interruption = each(Interruption.all)
-  expect_answer_to_end(each("amber", "undecided"), tab => interrupt(tab, interruption))
+  expect_answer_to_end(each(Held.all), tab => interrupt(tab, interruption))
 }
 
 test "nor does any after a sleep" with WallClock = sleepy_laptop() {
-  expect_answer_to_end(each("amber", "undecided"), _ => {})
+  set_time_limit(120s)
+  expect_answer_to_end(each(Held.all), _ => {})
+}
+
+test "nor after refusing to follow any link, by mouse, touch or keyboard" {
+  set_time_limit(300s)
+  links = [css("a.home"), "Measure", "Results", "Gallery"]
+  link = each(links)
+  (held, way) = each((Held.finger, "mouse"), (:key, "touch"), (:nothing, "keyboard"))
+  expect_answer_to_end(held, tab => {
+    expect tab.count(role(:link)) == links.size
+    match way {
+      "mouse" => tab.click(link)
+      "touch" => tab.tap(link)
+      else => tab.press_in(link, "enter")
+    }
+
+    expect tab.browser_messages() == ["Leave this run? Only a finished one is kept."]
+  })
+}
+
+test "nor after refusing to go back" {
+  set_time_limit(120s)
+  expect_answer_to_end(each(Held.all), tab => tab.back())
 }
 
 // A finger that's held down asks for the menu too.
