@@ -16,10 +16,6 @@ The page is written in Stet, whose pages are experimental, and has been tried on
     stet test --thorough --scripts   # runs the tests; needs Chromium
     stet release                     # writes the site to site/dist
 
-## Open questions for the owner
-
-- **Should "Leave this run?" pause the run?** Unless the browser takes the focus to ask, a viewer who stays within three seconds has that time counted, and a key that they let go meanwhile may still count as held. The page could pause at any click on a link, but it isn't told of Back.
-
 ## How it measures
 
 A *hint* is perspective and shading that support one reading. At 100%, the eye is four of the solid's radii away, and at 50% it's twice as far.
@@ -59,7 +55,7 @@ These figures cover one simple model, whose viewers never hesitate or tire, and 
 - Proved, in `stopwatch.stet`: while the clock runs, all the time up to a tick, a change of answer or a pause goes to the answer that was held until then, until the run is full. A pause counts toward nothing. Nor does a gap of over three seconds, which stops the clock. Only `start` ends a pause, and a tick or a change of answer never does.
 - Proved, in `run.stet`: each millisecond is recorded in order, in the trial during which it passed. Recording never changes a trial's hint or its earlier answers. The first trial has no hint, and after any trial's first half second, the hint to draw is the one that's recorded. A run is over at exactly 80,000 ms.
 - Proved, in `trial.stet`: each of the three totals is the number of milliseconds recorded for that answer, and together they come to 8,000 for each trial. Every flip is found at its time, and nothing else is called one.
-- Only tested: that the page makes those calls at the right moments. That's following the keys and fingers, calling `start` for a fresh press and never for a release, and pausing for Escape, the button, Command, the browser's right-click menu, a sleep, a hidden tab or a window that loses the focus.
+- Only tested: that the page makes those calls at the right moments. That's following the keys and fingers, calling `start` for a fresh press and never for a release, and pausing for Escape, the button, Command, the browser's right-click menu, a question about leaving, a sleep, a hidden tab or a window that loses the focus.
 
 **There's a balance point only if you've favored each reading at some setting, and never if the hints barely swayed you.** You favored a reading if, over all the trials at one setting, you held it for longer than the other, and for at least a second. That's *upheld* if the reading is still ahead once the settings that are further toward it are counted in.
 
@@ -75,7 +71,7 @@ What the screens show is only tested, by reading back their words, figures, char
 - The clock starts at your first key. It stops if you pause, leave the window, open the right-click menu or press Command, and a pause is no part of a trial. Nor is a gap of over three seconds in which the page didn't run, as when a laptop sleeps, which also pauses it. The page goes by the date for that too, so setting the date forward pauses a run.
 - A fresh press of either key ends a pause, even if the other is still down. Letting go never does.
 - A key that's pressed with Ctrl, Alt or Command isn't an answer.
-- A run that you leave partway isn't kept.
+- A run that you leave partway isn't kept, so a link, Back or a reload asks first. If you stay, the run is paused from the moment that you tried to leave, with no key or finger counted as held. A phone's browser may reload without asking.
 - Each run is judged by itself, and runs are never combined.
 - A flip is a change from one reading to the other, with or without undecided time between them.
 - The results name a favorite only if the balance is over five points from 0, and the curve gives that reading at least 60% of the time with no hint.

@@ -15,9 +15,11 @@ table reading_for(key: Str) -> Reading? {
 
 // A button for each reading. `on.answer` is sent whenever a key goes down or up, and then
 // `on.press` if it went down. `on.away` is sent when the page can no longer tell what's held.
-// `is_timed` says that a clock is running on the answers.
+// `is_timed` says that a clock is running on the answers, and `is_interrupted` that a pop-up is
+// about to take the keyboard and the pointer.
 pub view Keys(
   is_timed: Bool = false,
+  is_interrupted: Bool = false,
   picture: view(Reading) = view(_) {},
   on.answer: Reading?,
   on.press,
@@ -58,6 +60,15 @@ pub view Keys(
 
     // The browser's menu takes the keyboard, though the window may keep the focus.
     window.on_contextmenu(event => if not event.default_prevented { release_all() })
+
+    // So does the question that it asks before a reload.
+    window.on_beforeunload(_ => release_all())
+  }
+
+  task notice_interruption {
+    run while is_interrupted
+
+    release_all()
   }
 
   // This goes by the date, since the steady clock may stand still while a device sleeps.

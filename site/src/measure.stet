@@ -12,6 +12,8 @@ import ./solids { Solid }
 import ./stopwatch { Stopwatch }
 import ./trial { flip_times }
 
+const leave_question = "Leave this run? Only a finished one is kept."
+
 fn now() -> Size { Clock.monotonic_micros() / 1000 }
 
 view Measure(solid: Solid) at "/measure/{solid}" in Layout {
@@ -19,6 +21,7 @@ view Measure(solid: Solid) at "/measure/{solid}" in Layout {
   live spans = @watch.run.all_spans()
   live is_over = @watch.run.is_over()
   live is_counting = @watch.is_running() and not @is_over
+  live leaving = router.hold_before_leaving(not @spans.is_empty() and not @is_over, leave_question)
 
   task keep_time {
     run while @is_counting
@@ -30,10 +33,12 @@ view Measure(solid: Solid) at "/measure/{solid}" in Layout {
     }
   }
 
-  task guard_progress {
-    run while not @spans.is_empty() and not @is_over
+  task ask_before_leaving {
+    run while @leaving.is_held
 
-    await router.ask_before_leaving("Leave this run? Only a finished one is kept.")
+    // The pop-up stops the page but not the clock, so the keys have to pause the run first.
+    await next_draw()
+    if window.confirm(leave_question) { @leaving.go_on() } else { @leaving.cancel() }
   }
 
   task finish {
@@ -66,6 +71,7 @@ view Measure(solid: Solid) at "/measure/{solid}" in Layout {
     </div>
     <Keys
       is_timed={@is_counting}
+      is_interrupted={@leaving.is_held}
       on.answer={@watch.answer(value, now())}
       on.press={@watch.start(now())}
       on.away={@watch.pause(now())}

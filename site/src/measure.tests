@@ -95,6 +95,28 @@ test "leaving the tab pauses the run, and forgets the key that was down" {
   expect ribbon(tab) == ["amber 2.0", "blue 1.0"]
 }
 
+test "each question about leaving pauses the run again, and a key's repeat doesn't resume it" {
+  tab = open("/measure/cube")
+  tab.set_allowed(:dialogs, false)
+  for key in ["left", "right"] {
+    tab.key_down(key)
+    wait(1100ms)
+    tab.click("Gallery")
+    tab.key_repeat(key)
+    wait(1s)
+  }
+
+  expect tab.browser_messages().size == 2 and ribbon(tab) == ["amber 1.1", "blue 1.1"]
+}
+
+test "a run that has just finished is left with no question, and is kept" {
+  set_time_limit(120s)
+  tab = open("/measure/cube")
+  hold(tab, "left", 80s)
+  tab.click("Results")
+  expect tab.texts(css("h1")) == ["Amber stayed your favorite."] and tab.browser_messages() == []
+}
+
 // Tabbing past the page's last control takes the focus out of the window, which stays in sight.
 fn blur_window(tab: BrowserTab) { tab.press_in("Pause", "tab") }
 
