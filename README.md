@@ -24,7 +24,7 @@ A run is ten trials of eight seconds. The first has no hint. Hints then grow aga
 
 A nearly flat curve gives no balance point, and the results say "The hints barely swayed you." That's a curve that takes 70 points of hint or more to go from even to 73%. The run is kept, with its timeline, dots and table, but it names no favorite, and the gallery goes on using any earlier balance. Runs that were saved earlier are judged in the same way. During a run, the hints close in on the curve's center however flat it is.
 
-It's an estimate, and hasn't been checked on people. Nothing corrects for your reaction time, or for the half second in which each trial glides to its hint.
+A balance point is an estimate, and hasn't been checked on people. Nothing corrects for your reaction time, or for the half second in which each trial glides to its hint.
 
 How close it comes depends mostly on how strongly hints sway you. `run.tests` gives each of these made-up viewers 600 runs, with true balances from 70% toward amber to 80% toward blue. *Sway* is how many points of hint make them hold a reading 2.7 times as long.
 
@@ -80,4 +80,4 @@ What the screens show is only tested, by reading back their words, figures, char
 
 ## Stet's parts
 
-The page uses the starter's look, icons, the dialog and extra/data_table. It leaves out widgets/tabs, whose arrow keys would clash with the answer keys, and widgets/shortcuts, which hears a press but not how long a key is held.
+The page uses the starter's look, icons, the dialog and extra/data_table. It leaves out widgets/tabs, whose arrow keys would clash with the answer keys, and widgets/shortcuts, which hears a press but not how long a key is held. "Leave this run?" is the browser's pop-up and not the dialog, since a reload can only be asked about in that way, and since the answer keys can't restart the clock behind it.
