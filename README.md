@@ -16,13 +16,29 @@ The page is written in Stet, whose pages are experimental, and has been tried on
     stet test --thorough --scripts   # runs the tests; needs Chromium
     stet release                     # writes the site to site/dist
 
+## Viewers
+
+- The first viewer is "Me", who owns any runs from before there were viewers.
+- The first screen, the results and the gallery show who's chosen. Press that name to choose, add, rename or remove a viewer. Adding one chooses them. All of this outlasts a reload, and is the same in every tab.
+- A name is trimmed, has 1 to 20 characters, and differs from the others, ignoring case.
+- Removing a viewer asks first, and deletes their runs. If they were chosen, the oldest one left takes over. The last can't be removed.
+- A run belongs to whoever was chosen when its screen opened, and that screen names them. If they're removed meanwhile, the run isn't kept, and the page says so.
+- The results and the gallery go by the chosen viewer's runs alone. The address of another's run says only whose it is, and offers to choose them.
+
+## Combining runs
+
+- Each listed run has a "Count this run" switch, which starts on. A solid's *counted runs* are your latest five on it that are switched on. Older ones that are on are marked "Too old to count".
+- All their trials are judged together, by the rules for one run. A run with no balance of its own counts too, so combining can find a balance or lose one. A run's own report, and the hints during a run, go by that run alone.
+- If the open run's solid has two or more counted runs, the results also show them together, with the spread of their own balances and how many found none.
+- In the gallery, a solid gets its combined balance. One that has counted runs but no combined balance gets no hint. One with no counted runs borrows, and is labeled a guess. It borrows from the solid with the newest counted run, among those with a combined balance.
+
 ## How it measures
 
 A *hint* is perspective and shading that support one reading. At 100%, the eye is four of the solid's radii away, and at 50% it's twice as far.
 
 A run is ten trials of eight seconds. The first has no hint. Hints then grow against your favorite until it gives way, and close in from both sides. The balance point is where an S-shaped curve, fitted to your answers, makes both readings equally common.
 
-A nearly flat curve gives no balance point, and the results say "The hints barely swayed you." That's a curve that takes 70 points of hint or more to go from even to 73%. The run is kept, with its timeline, dots and table, but it names no favorite, and the gallery goes on using any earlier balance. Runs that were saved earlier are judged in the same way. During a run, the hints close in on the curve's center however flat it is.
+A nearly flat curve gives no balance point, and the results say "The hints barely swayed you." That's a curve that takes 70 points of hint or more to go from even to 73%. The run is kept, with its timeline, dots and table, but it names no favorite. Runs that were saved earlier are judged in the same way. During a run, the hints close in on the curve's center however flat it is.
 
 A balance point is an estimate, and hasn't been checked on people. Nothing corrects for your reaction time, or for the half second in which each trial glides to its hint.
 
@@ -57,12 +73,14 @@ These figures cover one simple model, whose viewers never hesitate or tire, and 
 - Proved, in `trial.stet`: each of the three totals is the number of milliseconds recorded for that answer, and together they come to 8,000 for each trial. Every flip is found at its time, and nothing else is called one.
 - Only tested: that the page makes those calls at the right moments. That's following the keys and fingers, calling `start` for a fresh press and never for a release, and pausing for Escape, the button, Command, the browser's right-click menu, a question about leaving, a sleep, a hidden tab or a window that loses the focus.
 
-**There's a balance point only if you've favored each reading at some setting, and never if the hints barely swayed you.** You favored a reading if, over all the trials at one setting, you held it for longer than the other, and for at least a second. That's *upheld* if the reading is still ahead once the settings that are further toward it are counted in.
+**There's a balance point only if you've favored each reading at some setting, and never if the hints barely swayed you.** You favored a reading if, over all the trials at one setting, you held it for longer than the other, and for at least a second. That's *upheld* if the reading is still ahead once the settings that are further toward it are counted in. For a combined balance, all of this is over the counted runs together.
 
 - Proved, in `verdict.stet` and `sessions.stet`: there's a balance point exactly when amber was upheld at one setting and blue at one further toward blue, and the fitted curve isn't nearly flat. It lies within such a pair. Adding a run to the history keeps its answers, and adding or removing one keeps the others.
 - Proved, in `tuning.stet`: a solid that you've tried gets the latest balance found on it, and an untried one gets the latest found on any, credited to that solid. If there's no such balance, it gets no hint.
 - Only tested: fitting the curve, which decides how flat it is and where in that range the balance falls. So are the choice of hints after the first, and saving and deleting runs in the browser.
 - Checked when saved runs are read: each has ten trials of exactly 8,000 ms. One that doesn't, or is otherwise damaged, is left out without a notice, and the rest are shown. At the next save, the browser's storage keeps a copy of the damaged text.
+
+**Your balance on a solid depends on your counted runs on it alone.** Nothing done to another viewer or their runs changes yours.
 
 What the screens show is only tested, by reading back their words, figures, charts and pixels. The proofs are about calls that return, and don't show that nothing panics.
 
@@ -72,11 +90,9 @@ What the screens show is only tested, by reading back their words, figures, char
 - A fresh press of either key ends a pause, even if the other is still down. Letting go never does.
 - A key that's pressed with Ctrl, Alt or Command isn't an answer.
 - A run that you leave partway isn't kept, so a link, Back or a reload asks first. If you stay, the run is paused from the moment that you tried to leave, with no key or finger counted as held. A phone's browser may reload without asking.
-- Each run is judged by itself, and runs are never combined.
 - A flip is a change from one reading to the other, with or without undecided time between them.
 - The results name a favorite only if the balance is over five points from 0, and the curve gives that reading at least 60% of the time with no hint.
 - When one reading stayed your favorite, the advice ends by saying which key is which, in case you swapped them.
-- In the gallery, each solid has its latest balance. One that you haven't tried borrows the latest from any solid, and is labeled a guess. One whose runs found no balance gets no hint.
 
 ## Stet's parts
 
