@@ -15,7 +15,7 @@ view Gallery() at "/gallery" in Layout {
   var is_spinning = false
   var spin = 0.0
   live tunings = Solid.all.map(solid => tuning_for(solid, archive.all))
-  live is_personal = @tunings.any(tuned => tuned is :own(_))
+  live is_personal = @tunings.any(tuned => tuned is :own(_, _))
 
   // A solid that stops goes back to the pose in which it was measured.
   task turn {
@@ -38,7 +38,7 @@ view Gallery() at "/gallery" in Layout {
         </h1>
         <p class="muted">
           "Where you’ve found a balance, the solid has just enough of a hint to make both "
-          "readings equally likely. Those that you haven’t tried borrow your latest balance."
+          "readings equally likely. Those with no counted runs borrow another’s balance."
         </p>
       } else {
         <h1>"Not balanced for you yet"</h1>
@@ -66,7 +66,7 @@ view Exhibit(solid: Solid, tuned: Tuning, has_hint: Bool, spin: F64) {
   var is_open = false
   live hint: Hint = if has_hint { tuned.hint() } else { 0 }
 
-  <li class.own={tuned is :own(_)}>
+  <li class.own={tuned is :own(_, _)}>
     <button
       class="plain look"
       aria-label="Look closer at the {solid.name}"

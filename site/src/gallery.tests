@@ -1,6 +1,6 @@
 import test_tabs { BrowserTab, css, role, wait }
-import ./samples { always_amber, balanced_at }
-import ./viewer { open, open_after, run_at, shows_cube_with }
+import ./samples { always_amber, balanced_at, swaying }
+import ./viewer { caption, open, open_after, run_at, shows_cube_with }
 
 with test_tabs
 
@@ -15,26 +15,25 @@ test "before any run, every solid is drawn with no hint" {
   expect tab.is_visible("Measure me on the tent")
 }
 
-test "each solid has its own latest balance, and only an untried one borrows" {
+test "each solid has its own combined balance, and only an untried one borrows" {
   tab = open_after(
     [
       (:cube, balanced_at(10)),
-      (:cube, balanced_at(40)),
       (:tent, balanced_at(-25)),
-      (:cube, always_amber()),
+      (:cube, balanced_at(40)),
       (:star, always_amber()),
     ],
     "/gallery",
   )
   expect tab.texts(css(".caption")) == [
-    "Balanced at 40% toward blue",
-    "A guess from your tent: 25% toward amber",
+    "Balanced at 25% toward blue, from 2 runs",
+    "A guess from your cube: 25% toward blue",
     "Balanced at 25% toward amber",
-    "A guess from your tent: 25% toward amber",
+    "A guess from your cube: 25% toward blue",
     "No balance point found, so no hint",
-    "A guess from your tent: 25% toward amber",
+    "A guess from your cube: 25% toward blue",
   ]
-  expect shows_cube_with(tab, cube(), 40)
+  expect shows_cube_with(tab, cube(), 25)
 }
 
 test "a borrowed hint is drawn too, until the hints are switched off" {
@@ -72,18 +71,24 @@ test "a run with a little more sway does, though it names no favorite" {
   expect tab.texts(css(".caption"))[0] == "Balanced at 11% toward blue"
 }
 
-test "an earlier balance stays in use after a run that barely swayed, until it's deleted" {
+test "a run that barely swayed can cost a solid its balance, and then another lends one" {
   set_time_limit(120s)
-  tab = open("/measure/cube")
-  run_at(tab, 6000)
-  expect tab.texts(css("h1")) == ["You favor amber. A hint of 11% evens it out."]
-  tab.click("Measure again")
-  tab.click("Measure me on the cube")
+  tab = open_after([(:star, swaying(2000)), (:cube, swaying(4600))], "/gallery")
+  tab.set_frame_rate(4)
+  expect caption(tab, :tent) == "A guess from your cube: 11% toward blue"
+  tab.visit("/measure/cube")
   run_at(tab, 4100)
   tab.reload()
-  tab.click("Gallery")
+  expect caption(tab, :cube) == "No balance point found, so no hint"
+  expect caption(tab, :star) == "Balanced at 11% toward amber"
+  expect caption(tab, :tent) == "A guess from your star: 11% toward amber"
+  expect shows_cube_with(tab, cube(), 0)
+}
+
+test "a clearer balance outweighs such a run, until it's deleted" {
+  tab = open_after([(:cube, swaying(6000)), (:cube, swaying(4100))], "/gallery")
   expect tab.texts(css(".caption"))
-    == ["Balanced at 11% toward blue"]
+    == ["Balanced at 11% toward blue, from 2 runs"]
       + List<Text>.filled(5, "A guess from your cube: 11% toward blue")
   tab.click("Results")
   tab.click("Delete run 1")

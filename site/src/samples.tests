@@ -1,5 +1,6 @@
 // Trials for the other tests to use.
 import ./reading { Hint }
+import ./run { Run }
 import ./sessions { WholeRun }
 import ./trial { Span, Trial, trial_ms }
 
@@ -29,3 +30,19 @@ pub fn balanced_at(center: Int) -> WholeRun {
 }
 
 pub fn always_amber() -> WholeRun { List.filled_by(10, i => held(min(25 * i, 100), amber: 8000)) }
+
+// A run with the page's own hints. Each trial is amber for as long as its number gives, and then blue.
+pub fn answered(amber_ms: fn(Int) -> Int) -> WholeRun {
+  var run = Run()
+  for number in 1..=10 {
+    run.record(:amber, amber_ms(number))
+    run.record(:blue, trial_ms - amber_ms(number))
+  }
+
+  run.finished
+}
+
+// What `viewer.run_at` records.
+pub fn swaying(ms: Int) -> WholeRun { answered(number => if number % 2 == 1 { ms } else { trial_ms - ms }) }
+
+pub fn strong() -> WholeRun { answered(number => if number is 3 | 5 | 7 | 9 { 0 } else { trial_ms }) }

@@ -1,66 +1,68 @@
 // Decides which hint the gallery gives each solid.
+import ./combining { combined_balance, counted_runs }
 import ./reading { Hint }
 import ./sessions { Session }
 import ./solids { Solid }
 
 pub type Tuning =
-  | own(Hint)
-  // This solid hasn't been tried, so another's balance stands in as a guess.
+  | own(hint: Hint, run_count: Int)
+  // This solid has no counted runs, so another's balance stands in as a guess.
   | borrowed(hint: Hint, from: Solid)
-  // It has been tried, and no run found a balance.
+  // It has some, and together they give no balance.
   | not_found
   | untried
 
 pub fn Tuning.hint(self) -> Hint {
   // A solid with no balance to its name is drawn with no hint.
   claim match self {
-    :own(hint) | :borrowed(hint, _) => result == hint
+    :own(hint, _) | :borrowed(hint, _) => result == hint
     :not_found | :untried => result == 0
   }
 
-  if self is :own(hint) | :borrowed(hint, _) { hint } else { 0 }
+  if self is :own(hint, _) | :borrowed(hint, _) { hint } else { 0 }
 }
 
-// Where several runs would do, the latest one counts.
+// `sessions` are one viewer's, with the oldest first.
 pub fn tuning_for(solid: Solid, sessions: [Session]) -> Tuning {
-  // The gallery makes no balance up. Each is from a run on the solid that it's credited to.
+  spec counted = counted_runs(solid, sessions)
+
+  // A solid that has counted runs goes by those alone. So one that defeated the viewer isn't passed
+  // off as balanced with another's hint.
+  claim (result is :own(_, _) | :not_found) == (counted.size > 0)
+
+  // The gallery makes no balance up, and overlooks none.
   claim match result {
-    :own(hint) => sessions.any(session => session.solid == solid and session.balance() == hint)
-    :borrowed(hint, from) =>
-      sessions.any(session => session.solid == from and session.balance() == hint)
-    else => true
+    :own(hint, run_count) => combined_balance(counted) == hint and run_count == counted.size
+    :not_found => combined_balance(counted) is none
+    :borrowed(hint, from) => combined_balance(counted_runs(from, sessions)) == hint
+    :untried => every other: Solid { combined_balance(counted_runs(other, sessions)) is none }
   }
 
-  // A solid that defeated the viewer isn't passed off as balanced with another's hint.
-  claim (result is :own(_) | :not_found) == sessions.any(session => session.solid == solid)
-
-  // Nor is a balance overlooked.
-  claim if result is :not_found {
-    every session in sessions { session.solid != solid or session.balance() is none }
-  }
-
-  claim if result is :untried {
-    every session in sessions { session.balance() is none }
-  }
-
-  // No later run found one that would have done.
-  claim if result is :own(hint) | :borrowed(hint, _) {
+  // No solid with a newer counted run has a balance to lend.
+  claim if result is :borrowed(_, from) {
     any at in 0..sessions.size {
-      sessions[at].balance() == hint
-        and sessions[at].solid == (if result is :borrowed(_, from) { from } else { solid })
+      sessions[at].solid == from
         and (every later in at + 1..sessions.size {
-          sessions[later].balance() is none
-            or (result is :own(_) and sessions[later].solid != solid)
+          combined_balance(counted_runs(sessions[later].solid, sessions)) is none
         })
     }
   }
 
-  is_tried = sessions.any(session => session.solid == solid)
-  for session in reverse sessions {
-    if is_tried and session.solid != solid { continue }
-    hint = session.balance() else continue
-    return if is_tried { :own(hint) } else { :borrowed(hint, session.solid) }
+  runs = counted_runs(solid, sessions)
+  if not runs.is_empty() {
+    return if combined_balance(runs) is some(hint) { :own(hint, runs.size) } else { :not_found }
   }
 
-  if is_tried { :not_found } else { :untried }
+  // Judging is slow, so each solid is asked only once.
+  var asked = List<Solid>()
+  for session in reverse sessions {
+    if asked.has(session.solid) { continue }
+    if combined_balance(counted_runs(session.solid, sessions)) is some(hint) {
+      return :borrowed(hint, session.solid)
+    }
+
+    asked.push(session.solid)
+  }
+
+  :untried
 }

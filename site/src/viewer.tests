@@ -39,6 +39,12 @@ pub fn run_at(tab: BrowserTab, ms: Int) {
   wait(2s)
 }
 
+// Goes to the gallery, and reads what it says of a solid.
+pub fn caption(tab: BrowserTab, solid: Solid) -> Text {
+  tab.click("Gallery")
+  tab.texts(css(".caption"))[Int(solid)]
+}
+
 // Whether a canvas has a cube with this hint, to within a few points. It looks for the top right
 // corner of the amber face, which is at (0.266, -0.279, 0.923) radii, and goes by its brightness
 // there.

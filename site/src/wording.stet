@@ -80,8 +80,10 @@ pub fn advice(verdict: Verdict) -> Text {
 
 pub fn caption(tuned: Tuning) -> Text {
   match tuned {
-    :own(0) => "Balanced with no hint"
-    :own(hint) => "Balanced at {hint_text(hint)}"
+    :own(hint, run_count) => {
+      balanced = if hint == 0 { "Balanced with no hint" } else { "Balanced at {hint_text(hint)}" }
+      if run_count > 1 { "{balanced}, from {run_count} runs" } else { balanced }
+    }
     :borrowed(hint, from) => "A guess from your {from.name}: {hint_text(hint)}"
     :not_found => "No balance point found, so no hint"
     :untried => "Not measured, so no hint"

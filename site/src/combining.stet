@@ -1,0 +1,50 @@
+// Picks the runs that count toward a solid's balance, and judges them together. Each list of
+// sessions here is one viewer's, with the oldest first.
+import ./reading { Hint }
+import ./sessions { Session }
+import ./solids { Solid }
+import ./trial { Trial }
+import ./verdict { is_barely_swayed, is_upheld, judge }
+
+const most_counted = 5
+
+pub fn counted_runs(solid: Solid, sessions: [Session]) -> List<Session> {
+  spec eligible = sessions.filter(session => session.solid == solid)
+
+  // They're the latest five that could count, whatever each found by itself.
+  claim result.size == min(eligible.size, 5)
+  claim result == eligible[eligible.size - result.size..]
+
+  runs = sessions.filter(session => session.solid == solid)
+  runs[max(runs.size - most_counted, 0)..]
+}
+
+pub fn trials_of(runs: [Session]) -> List<Trial> {
+  claim result == runs.flat_map(run => run.trials)
+
+  runs.flat_map(run => run.trials)
+}
+
+pub fn combined_balance(runs: [Session]) -> Hint? {
+  spec trials = runs.flat_map(run => run.trials)
+
+  // Over the runs together, amber was favored on one side of it and blue on the other.
+  claim if result is some(hint) {
+    (any trial in trials { trial.hint <= hint and is_upheld(trials, trial.hint, :amber) })
+      and (any trial in trials { trial.hint >= hint and is_upheld(trials, trial.hint, :blue) })
+  }
+
+  // A nearly flat curve gives none, and no other viewer who followed the hints is denied one.
+  claim if is_barely_swayed(trials) { result is none }
+  claim if result is none and not is_barely_swayed(trials) {
+    every a in trials {
+      every b in trials {
+        if is_upheld(trials, a.hint, :amber) and is_upheld(trials, b.hint, :blue) {
+          b.hint < a.hint
+        }
+      }
+    }
+  }
+
+  judge(trials_of(runs)).balance()
+}
