@@ -13,3 +13,5 @@ pub fn add(solid: Solid, trials: WholeRun) -> Int {
 }
 
 pub fn remove(id: Int) { @saved.change(history => history.remove(id)) }
+
+pub fn switch_run(id: Int, is_on: Bool) { @saved.change(history => history.switch_run(id, is_on)) }

@@ -9,13 +9,13 @@ import ./verdict { is_barely_swayed, is_upheld, judge }
 const most_counted = 5
 
 pub fn counted_runs(solid: Solid, sessions: [Session]) -> List<Session> {
-  spec eligible = sessions.filter(session => session.solid == solid)
+  spec eligible = sessions.filter(session => session.solid == solid and session.is_switched_on)
 
   // They're the latest five that could count, whatever each found by itself.
   claim result.size == min(eligible.size, 5)
   claim result == eligible[eligible.size - result.size..]
 
-  runs = sessions.filter(session => session.solid == solid)
+  runs = sessions.filter(session => session.solid == solid and session.is_switched_on)
   runs[max(runs.size - most_counted, 0)..]
 }
 

@@ -16,7 +16,14 @@ a {
 
 a:hover, a[aria-current] { background: var(--card); }
 a[aria-current] { border-color: var(--border); }
+.counting { display: grid; justify-items: end; padding-inline: 0.5rem; white-space: nowrap; }
 
-@media (max-width: 44rem) {
+@media (max-width: 54rem) {
   a { grid-template-columns: minmax(0, 1fr); }
+}
+
+@media (max-width: 36rem) {
+  li { flex-wrap: wrap; gap: 0; padding-bottom: 0.75rem; }
+  a { flex-basis: 100%; }
+  .counting { display: flex; flex: 1; flex-wrap: wrap; align-items: center; gap: 0 0.75rem; padding-inline: 1rem 0; }
 }

@@ -3,22 +3,31 @@ import locale
 import router
 import widgets/dialog
 import ./archive
+import ./combining { counted_runs }
 import ./ribbon { Ribbon }
 import ./run { run_ms }
 import ./sessions { Session }
+import ./solids { Solid }
 import ./trial { spans_of }
 import ./wording { hint_text }
 
 // Every saved run, newest first. `current` is the id of the one whose report is open.
 pub view PastRuns(current: Int) {
+  live counted_ids =
+    Solid.all.flat_map(solid => counted_runs(solid, archive.all).map(run => run.id))
+
   <ul class="runs" tabindex="-1">
     for session in archive.all.reversed() {
-      <PastRun session={session} is_current={session.id == current}/>
+      <PastRun
+        session={session}
+        is_current={session.id == current}
+        is_counted={@counted_ids.has(session.id)}
+      />
     }
   </ul>
 }
 
-view PastRun(session: Session, is_current: Bool) {
+view PastRun(session: Session, is_current: Bool, is_counted: Bool) {
   live finding = session.balance().map(hint_text) else "no balance point"
 
   action delete() {
@@ -36,12 +45,27 @@ view PastRun(session: Session, is_current: Bool) {
       aria-current={if is_current { "true" }}
       on.click={Window.scroll("html", 0, 0)}
     >
-      <div>
+      <div id="run-{session.id}">
         <p class="finding">"{session.solid.title}, {@finding}"</p>
         <small class="muted">{locale.date_time(session.ended)}</small>
       </div>
       <Ribbon spans={spans_of(session.trials)} whole_ms={run_ms}/>
     </a>
+    <div class="counting">
+      <label>
+        <input
+          type="checkbox"
+          role="switch"
+          aria-describedby="run-{session.id}"
+          checked={session.is_switched_on}
+          on.change={archive.switch_run(session.id, checked)}
+        />
+        "Count this run"
+      </label>
+      if session.is_switched_on and not is_counted {
+        <small class="muted">"Too old to count"</small>
+      }
+    </div>
     <button class="ghost icon" aria-label="Delete run {session.id}" on.click={delete()}>
       <Icon name={icons.trash_2}/>
     </button>

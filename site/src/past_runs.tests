@@ -1,6 +1,6 @@
-import test_tabs { BrowserTab, css, wait }
-import ./samples { always_amber, balanced_at }
-import ./viewer { open, open_after }
+import test_tabs { BrowserTab, css, role, wait }
+import ./samples { always_amber, balanced_at, strong, swaying }
+import ./viewer { caption, open, open_after, switch_of }
 
 with test_tabs
 
@@ -54,4 +54,59 @@ test "two tabs that finish together both keep their runs" {
   expect first.texts(css("h1")) == ["Amber stayed your favorite."]
   expect second.texts(css("h1")) == ["Blue stayed your favorite."]
   expect first.count(css(".finding")) == 2
+}
+
+test "a run that's switched off stays listed, and stays out of the gallery after a reload" {
+  tab = open_after([(:cube, swaying(6000)), (:cube, strong()), (:cube, swaying(4100))], "/results")
+  expect tab.count(role(:switch, "Count this run")) == 3
+  tab.click(switch_of(3))
+  tab.reload()
+  expect [1, 2, 3].map(id => tab.is_checked(switch_of(id))) == [true, true, false]
+  expect tab.texts(css("h1")) == ["The hints barely swayed you."]
+  expect caption(tab, :cube) == "Balanced at 26% toward blue, from 2 runs"
+  expect caption(tab, :tent) == "A guess from your cube: 26% toward blue"
+
+  tab.click("Results")
+  for id in [1, 2] { tab.click(switch_of(id)) }
+  tab.click("Gallery")
+  expect tab.count(css(".caption", text: "Not measured, so no hint")) == 6
+
+  tab.click("Results")
+  tab.click(switch_of(2))
+  expect caption(tab, :cube) == "Balanced at 38% toward blue"
+}
+
+test "a sixth run is too old to count, until a later one is switched off or deleted" {
+  set_time_limit(120s)
+  tab = open_after(
+    [(Solid.cube, strong())] + List.filled(5, (Solid.cube, swaying(6000))),
+    "/gallery",
+  )
+  expect caption(tab, :cube) == "Balanced at 11% toward blue, from 5 runs"
+  tab.click("Results")
+  expect tab.texts(css(".counting"))
+    == List<Text>.filled(5, "Count this run") + ["Count this run Too old to count"]
+  id = each(2, 6)
+  if each(true, false) {
+    tab.click(switch_of(id))
+  } else {
+    tab.click("Delete run {id}")
+    tab.click("Delete")
+  }
+
+  expect not tab.is_visible("Too old to count")
+  expect caption(tab, :cube) == "Balanced at 17% toward blue, from 5 runs"
+}
+
+test "a run that's switched off has no say in which solid lends, as another tab shows at once" {
+  tab = open_after(
+    [(:cube, balanced_at(10)), (:star, balanced_at(-30)), (:cube, balanced_at(10))],
+    "/results",
+  )
+  gallery = open("/gallery")
+  tab.click(switch_of(3))
+  expect gallery.texts(css(".caption"))[..2]
+    == ["Balanced at 10% toward blue", "A guess from your star: 30% toward amber"]
+  tab.click(switch_of(1))
+  expect gallery.texts(css(".caption"))[0] == "A guess from your star: 30% toward amber"
 }

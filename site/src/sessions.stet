@@ -8,7 +8,14 @@ import ./verdict { is_barely_swayed, is_upheld, judge }
 
 pub type WholeRun = List<Trial> where it.size == trial_count
 
-pub data Session { key id: Int, solid: Solid, ended: Moment, trials: WholeRun }
+pub data Session {
+  key id: Int,
+  solid: Solid,
+  ended: Moment,
+  trials: WholeRun,
+  is_switched_on: Bool = true,
+}
+
 pub Session is Json
 
 pub fn Session.balance(self) -> Hint? {
@@ -74,4 +81,19 @@ pub fn History.remove(edit self, id: Int) {
   claim @last_id == old @last_id
 
   @sessions.retain(session => session.id != id)
+}
+
+pub fn History.switch_run(edit self, id: Int, is_on: Bool) {
+  // That run's switch is set, and nothing else changes.
+  claim @sessions == (old @sessions).map(session => if session.id == id {
+    Session { ..session, is_switched_on: is_on }
+  } else {
+    session
+  })
+
+  claim identical(self, History { ..old self, sessions: @sessions })
+
+  for edit session in @sessions {
+    if session.id == id { session.is_switched_on = is_on }
+  }
 }

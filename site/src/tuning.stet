@@ -41,9 +41,9 @@ pub fn tuning_for(solid: Solid, sessions: [Session]) -> Tuning {
   // No solid with a newer counted run has a balance to lend.
   claim if result is :borrowed(_, from) {
     any at in 0..sessions.size {
-      sessions[at].solid == from
+      sessions[at].solid == from and sessions[at].is_switched_on
         and (every later in at + 1..sessions.size {
-          combined_balance(counted_runs(sessions[later].solid, sessions)) is none
+          not sessions[later].is_switched_on or combined_balance(counted_runs(sessions[later].solid, sessions)) is none
         })
     }
   }
@@ -56,7 +56,7 @@ pub fn tuning_for(solid: Solid, sessions: [Session]) -> Tuning {
   // Judging is slow, so each solid is asked only once.
   var asked = List<Solid>()
   for session in reverse sessions {
-    if asked.has(session.solid) { continue }
+    if not session.is_switched_on or asked.has(session.solid) { continue }
     if combined_balance(counted_runs(session.solid, sessions)) is some(hint) {
       return :borrowed(hint, session.solid)
     }

@@ -45,6 +45,8 @@ pub fn caption(tab: BrowserTab, solid: Solid) -> Text {
   tab.texts(css(".caption"))[Int(solid)]
 }
 
+pub fn switch_of(run_id: Int) -> Text { css("li:has(#run-{run_id}) [role=switch]") }
+
 // Whether a canvas has a cube with this hint, to within a few points. It looks for the top right
 // corner of the amber face, which is at (0.266, -0.279, 0.923) radii, and goes by its brightness
 // there.
