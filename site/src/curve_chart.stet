@@ -1,6 +1,7 @@
 // How much of the time the blue face was nearer at each setting, and the curve that fits that.
 import ./curve { Curve }
 import ./reading { Hint, full_strength }
+import ./run { trial_count }
 import ./timeline { Level }
 import ./trial { Tally, Trial, trial_ms }
 import ./verdict { Verdict, tally_at }
@@ -17,7 +18,7 @@ pub view CurveChart(trials: [Trial], outcome: Verdict) {
       <line class="axis" x1="50%" x2="50%" y1="0" y2="100%"/>
       if outcome is :balanced(found) { <Fit found={found}/> }
       for hint in Set.of(trials.map(trial => trial.hint)) {
-        <Setting hint={hint} times={tally_at(trials, hint)}/>
+        <Setting hint={hint} times={tally_at(trials, hint)} run_count={trials.size / trial_count}/>
       }
     </svg>
     <div class="ticks">
@@ -40,8 +41,9 @@ view Fit(found: Curve) {
   <svg viewBox="0 0 100 100" preserveAspectRatio="none"><polyline points={points(found)}/></svg>
 }
 
-// A dot's area stands for its decided time. A setting that has none has no share to plot.
-view Setting(hint: Hint, times: Tally) {
+// A dot's area stands for its decided time per run, so that several runs' dots don't swamp the
+// chart. A setting that has none has no share to plot.
+view Setting(hint: Hint, times: Tally, run_count: Int) {
   decided = times.amber + times.blue
 
   if decided > 0 {
@@ -57,7 +59,7 @@ view Setting(hint: Hint, times: Tally) {
       }
       cx="{across(hint)}%"
       cy="{down(F64(times.blue) / F64(decided))}%"
-      r={7.0 * (F64(decided) / F64(trial_ms)).sqrt()}
+      r={7.0 * (F64(decided) / F64(run_count * trial_ms)).sqrt()}
     />
   }
 }

@@ -1,5 +1,6 @@
 // What one finished run showed.
 import ./archive
+import ./combining { counted_runs }
 import ./curve_chart { CurveChart }
 import ./layout { Layout }
 import ./past_runs { PastRuns }
@@ -7,6 +8,7 @@ import ./picture { Picture }
 import ./sessions { Session }
 import ./solids { Solid }
 import ./timeline { Timeline }
+import ./together { Together }
 import ./trial { Trial, flip_times, spans_of, tally }
 import ./trial_table { TrialTable }
 import ./verdict { Verdict, judge }
@@ -30,9 +32,11 @@ view Results(id: Int? = none) at "/results" in Layout {
 
 view Report(session: Session) {
   live outcome = judge(session.trials)
+  live counted = counted_runs(session.solid, archive.all)
 
   <article>
     <Summary solid={session.solid} outcome={@outcome}/>
+    if @counted.size >= 2 { <Together solid={session.solid} runs={@counted} current={session.id}/> }
     <Totals trials={session.trials}/>
     <section>
       <h2>"Your timeline of flips"</h2>

@@ -78,6 +78,23 @@ pub fn advice(verdict: Verdict) -> Text {
   }
 }
 
+// These two are given each counted run's own balance.
+pub fn spread(balances: [Hint?]) -> Text? {
+  found = balances.filter_map(balance => balance).sorted()
+  if found.size < 2 { return none }
+  (low, high) = (found[0], found[found.size - 1])
+  if low == high { return "By themselves, they agreed on {hint_text(low)}." }
+  "By themselves, they ranged from {hint_text(low)} to {hint_text(high)}."
+}
+
+pub fn found_none(balances: [Hint?]) -> Text? {
+  match balances.count(balance => balance is none) {
+    0 => none
+    1 => "1 found no balance by itself."
+    count => "{count} found no balance by themselves."
+  }
+}
+
 pub fn caption(tuned: Tuning) -> Text {
   match tuned {
     :own(hint, run_count) => {

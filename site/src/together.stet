@@ -1,0 +1,32 @@
+// What a solid's counted runs show when they're judged as one.
+import ./combining { trials_of }
+import ./curve_chart { CurveChart }
+import ./sessions { Session }
+import ./solids { Solid }
+import ./verdict { judge }
+import ./wording
+
+// `current` is the id of the run whose report is open.
+pub view Together(solid: Solid, runs: [Session], current: Int) {
+  live trials = trials_of(runs)
+  live outcome = judge(@trials)
+  live own_balances = runs.map(run => run.balance())
+
+  <section class="together columns">
+    <div class="words">
+      <h2>"Your {runs.size} {solid.name} runs together"</h2>
+      <p class="muted">
+        "This is what your gallery uses."
+        if not runs.any(run => run.id == current) { " The run above isn’t one of them." }
+      </p>
+      <h3>{wording.headline(@outcome)}</h3>
+      <p>{wording.explanation(@outcome, solid)}</p>
+      if wording.spread(@own_balances) is some(sentence) { <p>{sentence}</p> }
+      if wording.found_none(@own_balances) is some(sentence) { <p>{sentence}</p> }
+      if @outcome is not :balanced(_) {
+        <p class="muted">"Switch off any spoiled run in the list below, or measure again."</p>
+      }
+    </div>
+    <CurveChart trials={@trials} outcome={@outcome}/>
+  </section>
+}
