@@ -9,8 +9,8 @@ with test_tabs
 test "a saved run that can't be read doesn't take the others with it" {
   set_time_limit(120s)
   var history = History {}
-  _ = history.add(:cube, Clock.now(), balanced_at(20))
-  _ = history.add(:star, Clock.now(), always_amber())
+  _ = history.add(1, :cube, Clock.now(), balanced_at(20))
+  _ = history.add(1, :star, Clock.now(), always_amber())
   text = json.encode(history).replace("star", "teapot")
   tab = open_blank_tab()
   tab.store(:local, "history", text)

@@ -14,7 +14,7 @@ view Gallery() at "/gallery" in Layout {
   var has_hints = true
   var is_spinning = false
   var spin = 0.0
-  live tunings = Solid.all.map(solid => tuning_for(solid, archive.all))
+  live tunings = Solid.all.map(solid => tuning_for(solid, archive.chosen_runs))
   live is_personal = @tunings.any(tuned => tuned is :own(_, _))
 
   // A solid that stops goes back to the pose in which it was measured.

@@ -24,6 +24,7 @@ h1 { font-size: clamp(1.2rem, 4vw, 1.9rem); }
   font-variant-numeric: tabular-nums;
 }
 
+.whose { display: flex; align-items: center; gap: 0.4rem; overflow-wrap: anywhere; }
 .running :global(.ribbon) { opacity: 0.55; }
 
 /* On a phone that's held sideways, the keys go under the thumbs. */

@@ -1,12 +1,14 @@
 // The screen on which a run takes place. It doesn't say what the hint is, which would sway the
 // answer.
 import browser
+import icons { Icon }
 import router
 import ./archive
 import ./keys { Keys }
 import ./layout { Layout }
 import ./picture { Picture }
 import ./ribbon { Ribbon }
+import ./roster { Viewer }
 import ./run { run_ms, trial_count }
 import ./solids { Solid }
 import ./stopwatch { Stopwatch }
@@ -17,10 +19,28 @@ const leave_question = "Leave this run? Only a finished one is kept."
 fn now() -> Size { Clock.monotonic_micros() / 1000 }
 
 view Measure(solid: Solid) at "/measure/{solid}" in Layout {
+  // The run stays with this viewer, whoever another tab chooses.
+  var viewer = archive.roster.chosen()
+  var is_lost = false
+
+  <title>"Measuring the {solid.name}"</title>
+  if @is_lost {
+    <div class="empty" role="alert">
+      <h1>"This run wasn’t kept"</h1>
+      <p>"It belonged to {@viewer.name}, who has been removed."</p>
+      <a class="button primary" href="/?solid={solid.name}">"Measure again"</a>
+    </div>
+  } else {
+    <Measurement key={@viewer.id} solid={solid} viewer={@viewer} on.lost={@is_lost = true}/>
+  }
+}
+
+view Measurement(solid: Solid, viewer: Viewer, on.lost) {
   var watch = Stopwatch()
   live spans = @watch.run.all_spans()
   live is_over = @watch.run.is_over()
   live is_counting = @watch.is_running() and not @is_over
+  live is_removed = not archive.roster.has(viewer.id)
   live leaving = router.hold_before_leaving(not @spans.is_empty() and not @is_over, leave_question)
 
   task keep_time {
@@ -44,18 +64,24 @@ view Measure(solid: Solid) at "/measure/{solid}" in Layout {
   task finish {
     run while @is_over
 
-    id = archive.add(solid, @watch.run.finished)
+    added = archive.add(viewer.id, solid, @watch.run.finished)
 
     // The wait keeps a finger that's about to press a key from landing on the results.
     await sleep(1500ms)
-    router.replace("/results?id={id}")
+    if added is some(id) and not @is_removed {
+      router.replace("/results?id={id}")
+    } else {
+      await on.lost()
+    }
   }
 
-  <title>"Measuring the {solid.name}"</title>
   <div class="measure" class.running={@is_counting}>
     <div class="prompt" role="status">
       if @is_over {
         <h1>"Done. You can let go."</h1>
+      } else if @is_removed {
+        <h1>"This run won’t be kept"</h1>
+        <p class="muted">"Its viewer has been removed."</p>
       } else if @is_counting {
         <p class="muted">"Switch keys when it flips. Let go if you can’t tell."</p>
       } else if @spans.is_empty() {
@@ -81,6 +107,9 @@ view Measure(solid: Solid) at "/measure/{solid}" in Layout {
       <p class="muted count">
         "Trial {min(@watch.run.finished.size + 1, trial_count)} of {trial_count} · "
         {flip_times(@spans).size.with_noun("flip", "flips")}
+      </p>
+      <p class="muted whose">
+        <Icon name={icons.user}/>{archive.roster.find(viewer.id)?.name else viewer.name}
       </p>
       <button class="ghost small" disabled={not @is_counting} on.click={@watch.pause(now())}>
         "Pause"

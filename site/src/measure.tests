@@ -1,5 +1,5 @@
 import test_tabs { BrowserTab, css, role, wait }
-import ./viewer { hold, open, ribbon, shows_cube_with }
+import ./viewer { hold, me_and_jeff, open, open_with, ribbon, shows_cube_with }
 
 with test_tabs
 
@@ -184,4 +184,8 @@ test "a button counts for as long as it's held, and a right click isn't an answe
   wait(700ms)
   tab.press("escape")
   expect ribbon(tab) == ["blue 1.3", "undecided 0.4", "amber 0.7"]
+}
+
+test "the screen names the viewer who's being measured" {
+  expect open_with(me_and_jeff(), "/measure/cube").texts(css(".whose")) == ["Jeff"]
 }

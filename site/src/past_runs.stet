@@ -11,13 +11,13 @@ import ./solids { Solid }
 import ./trial { spans_of }
 import ./wording { hint_text }
 
-// Every saved run, newest first. `current` is the id of the one whose report is open.
+// The chosen viewer's runs, newest first. `current` is the id of the one whose report is open.
 pub view PastRuns(current: Int) {
   live counted_ids =
-    Solid.all.flat_map(solid => counted_runs(solid, archive.all).map(run => run.id))
+    Solid.all.flat_map(solid => counted_runs(solid, archive.chosen_runs).map(run => run.id))
 
   <ul class="runs" tabindex="-1">
-    for session in archive.all.reversed() {
+    for session in archive.chosen_runs.reversed() {
       <PastRun
         session={session}
         is_current={session.id == current}

@@ -14,11 +14,18 @@ import ./trial_table { TrialTable }
 import ./verdict { Verdict, judge }
 import ./wording { hint_text, seconds }
 
-// With no id, this shows the latest run.
+// With no id, this shows the chosen viewer's latest run.
 view Results(id: Int? = none) at "/results" in Layout {
   <title>"Your results"</title>
-  if archive.all.last_where(session => id is none or id == session.id) is some(session) {
+  if archive.chosen_runs.last_where(session => id is none or id == session.id) is some(session) {
     <Report session={session}/>
+  } else if id is some(run_id) and archive.owner_of(run_id) is some(owner) {
+    <div class="empty">
+      <h1>"That run belongs to {owner.name}"</h1>
+      <button class="primary" on.click={archive.choose_viewer(owner.id)}>
+        "Choose {owner.name}"
+      </button>
+    </div>
   } else {
     <div class="empty">
       <h1>
@@ -32,11 +39,13 @@ view Results(id: Int? = none) at "/results" in Layout {
 
 view Report(session: Session) {
   live outcome = judge(session.trials)
-  live counted = counted_runs(session.solid, archive.all)
+  live counted = counted_runs(session.solid, archive.chosen_runs)
 
   <article>
     <Summary solid={session.solid} outcome={@outcome}/>
-    if @counted.size >= 2 { <Together solid={session.solid} runs={@counted} current={session.id}/> }
+    if @counted.size >= 2 {
+      <Together solid={session.solid} runs={@counted} current={session.id}/>
+    }
     <Totals trials={session.trials}/>
     <section>
       <h2>"Your timeline of flips"</h2>

@@ -1,5 +1,5 @@
 import test_tabs { BrowserTab, css, wait }
-import ./viewer { hold, open, run_at, shows_cube_with }
+import ./viewer { caption, hold, me_and_jeff, open, open_with, run_at, shows_cube_with }
 
 with test_tabs
 
@@ -117,4 +117,17 @@ test "a key that's let go while the viewer is asked about leaving doesn't stay h
 
 test "a link to someone else's run says that it isn't here" {
   expect open("/results?id=7").is_visible("That run isn’t in this browser")
+}
+
+test "another viewer's run says only whose it is, until they're chosen" {
+  tab = open_with(me_and_jeff(), "/results")
+  expect tab.texts(css(".finding")) == ["Cube, 11% toward amber"]
+  expect caption(tab, :cube) == "Balanced at 11% toward amber"
+  tab.visit("/results?id=1")
+  expect tab.texts(css("main")) == ["That run belongs to Me Choose Me"]
+  tab.click("Choose Me")
+  expect tab.texts(css("h1")) == ["You favor amber. A hint of 11% evens it out."]
+  expect tab.texts(css(".finding")) == ["Cube, 11% toward blue"]
+    and tab.count(css(".together")) == 0
+  expect caption(tab, :cube) == "Balanced at 11% toward blue"
 }

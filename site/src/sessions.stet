@@ -1,6 +1,8 @@
-// The finished runs. Only the answers are saved, and each verdict is worked out afresh from them.
+// The finished runs, and whose they are. No verdict is saved, and each is worked out afresh from
+// the answers.
 import json { Json }
 import ./reading { Hint }
+import ./roster { Roster, first_viewer_id }
 import ./run { trial_count }
 import ./solids { Solid }
 import ./trial { Trial }
@@ -13,6 +15,7 @@ pub data Session {
   solid: Solid,
   ended: Moment,
   trials: WholeRun,
+  viewer_id: Int = first_viewer_id,
   is_switched_on: Bool = true,
 }
 
@@ -41,8 +44,14 @@ pub fn Session.balance(self) -> Hint? {
 }
 
 // The oldest session is first.
-pub data History { sessions: List<Session> = [], last_id: Int = 0 }
+pub data History { sessions: List<Session> = [], last_id: Int = 0, roster: Roster = Roster() }
 pub History is Json
+
+pub fn History.runs_of(self, viewer_id: Int) -> List<Session> {
+  claim result == @sessions.filter(session => session.viewer_id == viewer_id)
+
+  @sessions.filter(session => session.viewer_id == viewer_id)
+}
 
 pub fn read_history(text: Str) -> History? {
   var history = json.decode_saved<History>(text) catch _ { try salvage(text) }
@@ -63,22 +72,37 @@ fn salvage(text: Str) -> History? {
   history
 }
 
-// Returns the new session's id.
-pub fn History.add(edit self, solid: Solid, ended: Moment, trials: WholeRun) -> Int {
-  claim @sessions == old @sessions + [Session { id: result, solid, ended, trials }]
+// Returns the new session's id, or none if its viewer has been removed.
+pub fn History.add(
+  edit self,
+  viewer_id: Int,
+  solid: Solid,
+  ended: Moment,
+  trials: WholeRun,
+) -> Int? {
+  // The run goes to that viewer or to nobody, whoever is chosen.
+  claim (result is not none) == @roster.has(viewer_id)
+  claim if result is some(id) {
+    @sessions
+      == old @sessions + [Session { id, solid, ended, trials, viewer_id, is_switched_on: true }]
+  } else {
+    identical(self, old self)
+  }
 
   // Ids only go up, so a link to a deleted run never opens another.
-  claim result > old @last_id and @last_id == result
+  claim if result is some(id) { id > old @last_id and @last_id == id }
+  claim identical(@roster, old @roster)
 
+  if not @roster.has(viewer_id) { return none }
   @last_id += 1
-  @sessions.push(Session { id: @last_id, solid, ended, trials })
+  @sessions.push(Session { id: @last_id, solid, ended, trials, viewer_id })
   @last_id
 }
 
 pub fn History.remove(edit self, id: Int) {
   // That run goes, and no other does. Its id stays used.
   claim @sessions == (old @sessions).filter(session => session.id != id)
-  claim @last_id == old @last_id
+  claim identical(self, History { ..old self, sessions: @sessions })
 
   @sessions.retain(session => session.id != id)
 }
@@ -96,4 +120,19 @@ pub fn History.switch_run(edit self, id: Int, is_on: Bool) {
   for edit session in @sessions {
     if session.id == id { session.is_switched_on = is_on }
   }
+}
+
+pub fn History.remove_viewer(edit self, id: Int) {
+  // Their runs go exactly when they do, and nobody else's do.
+  claim @roster.has(id) == (old @roster.has(id) and old @roster.viewers.size == 1)
+  claim if @roster.has(id) {
+    @sessions == old @sessions
+  } else {
+    @sessions == (old @sessions).filter(session => session.viewer_id != id)
+  }
+
+  claim @last_id == old @last_id
+
+  @roster.remove(id)
+  if not @roster.has(id) { @sessions.retain(session => session.viewer_id != id) }
 }

@@ -1,6 +1,7 @@
 // Steps that the page tests share.
 import json
 import test_tabs { BrowserTab, css, open_blank_tab, open_tab, wait }
+import ./samples { swaying }
 import ./sessions { History, WholeRun }
 import ./solids { Solid }
 
@@ -14,7 +15,20 @@ pub fn open(address: Str) -> BrowserTab {
 // Opens the page in a browser that has saved these runs, oldest first.
 pub fn open_after(runs: [(Solid, WholeRun)], address: Str) -> BrowserTab {
   var history = History {}
-  for (solid, trials) in runs { _ = history.add(solid, Clock.now(), trials) }
+  for (solid, trials) in runs { _ = history.add(1, solid, Clock.now(), trials) }
+  open_with(history, address)
+}
+
+// Run 1 is Me's, at 6,000. Run 2 is at 2,000, by Jeff, who is viewer 2 and is chosen.
+pub fn me_and_jeff() -> History {
+  var history = History {}
+  _ = history.add(1, :cube, Clock.now(), swaying(6000))
+  history.roster.add("Jeff")
+  _ = history.add(2, :cube, Clock.now(), swaying(2000))
+  history
+}
+
+pub fn open_with(history: History, address: Str) -> BrowserTab {
   tab = open_blank_tab()
   tab.store(:local, "history", json.encode(history))
   tab.visit(address)
