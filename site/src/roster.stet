@@ -119,3 +119,32 @@ pub fn Roster.remove(edit self, id: Int) {
   @viewers.retain(viewer => viewer.id != id)
   if @chosen_id == id { @chosen_id = @viewers[0].id }
 }
+
+// Rebuilds a damaged roster from the viewers who could be read, and the ids that own runs. An owner
+// whose name was lost gets a stand-in, so that their runs neither vanish nor go to someone else.
+pub fn Roster.rebuild(readable: [Viewer], owner_ids: [Int], chosen_id: Int?, newest_id: Int) -> Roster {
+  var viewers = List<Viewer>()
+  for id in (readable.map(viewer => viewer.id) + owner_ids).sorted() {
+    if viewers.any(viewer => viewer.id >= id) { continue }
+    wanted = readable.first_where(viewer => viewer.id == id)?.name else (if id == first_viewer_id { "Me" } else { "" })
+    viewers.push(Viewer { id, name: name_or_stand_in(wanted, viewers) })
+  }
+
+  if viewers.is_empty() { viewers = Roster().viewers }
+  var roster = Roster { viewers, chosen_id: viewers[0].id, newest_id: max(newest_id, viewers[viewers.size - 1].id) }
+  if chosen_id is some(id) { roster.choose(id) }
+  roster
+}
+
+fn name_or_stand_in(wanted: Str, others: [Viewer]) -> Text {
+  claim is_fit_name(result, others)
+
+  var candidate: Text = wanted, number = others.size
+  loop {
+    return checked_name(candidate, others) catch _ {
+      number += 1
+      candidate = "Viewer {number}"
+      continue
+    }
+  }
+}

@@ -2,7 +2,7 @@
 // the answers.
 import json { Json }
 import ./reading { Hint }
-import ./roster { Roster, first_viewer_id }
+import ./roster { Roster, Viewer, first_viewer_id }
 import ./run { trial_count }
 import ./solids { Solid }
 import ./trial { Trial }
@@ -55,20 +55,39 @@ pub fn History.runs_of(self, viewer_id: Int) -> List<Session> {
 
 pub fn read_history(text: Str) -> History? {
   var history = json.decode_saved<History>(text) catch _ { try salvage(text) }
+  if history.sessions.any(session => not history.roster.has(session.viewer_id)) {
+    history = try salvage(text)
+  }
 
   // If a new run were given a saved one's id, deleting either would delete both.
   for session in history.sessions { history.last_id = max(history.last_id, session.id) }
   history
 }
 
-// Reads each run by itself, so that one that's damaged doesn't cost the others.
+// Reads each run and viewer by itself, so that one that's damaged doesn't cost the others.
 fn salvage(text: Str) -> History? {
   saved = json.parse(text) catch _ { return none }
   var history = History { last_id: saved.at("last_id").as_int() else 0 }
+  listed = saved.at("roster").at("viewers").as_list()
   for item in try saved.at("sessions").as_list() {
+    // Only a run from before there were viewers can be taken for the first one's.
+    if listed is not none and item.at("viewer_id").as_int() is none { continue }
     if json.try_decode<Session>(item.json()) is some(session) { history.sessions.push(session) }
   }
 
+  var viewers = List<Viewer>()
+  if listed is some(items) {
+    for item in items {
+      if json.try_decode<Viewer>(item.json()) is some(viewer) { viewers.push(viewer) }
+    }
+  }
+
+  history.roster = Roster.rebuild(
+    viewers,
+    history.sessions.map(session => session.viewer_id),
+    saved.at("roster").at("chosen_id").as_int(),
+    saved.at("roster").at("newest_id").as_int() else 0,
+  )
   history
 }
 

@@ -1,4 +1,5 @@
 import ./samples { always_amber, balanced_at }
+import ./viewer { me_and_jeff }
 
 fn two_runs() -> History {
   var history = History { last_id: 6 }
@@ -8,7 +9,7 @@ fn two_runs() -> History {
 }
 
 test "a history is read back as it was saved" {
-  history = each(History {}, History { last_id: 4 }, two_runs())
+  history = each(History {}, History { last_id: 4 }, two_runs(), me_and_jeff())
   expect read_history(json.encode(history)) == history
 }
 
@@ -34,4 +35,38 @@ test "a viewer's runs go with them, and one that finishes later goes to nobody" 
   history.roster.add("Me")
   expect history.add(1, :tent, Clock.now(), always_amber()) is none
   expect history.sessions.map(run => run.id) == [10]
+}
+
+test "damage to the viewers costs no run, and gives none to another viewer" {
+  (good, bad, names, chosen_id) = each(
+    (`"name":"Jeff"`, `"name":7`, "Me, Viewer 2", 2),
+    (`"name":"Jeff"`, `"name":"ME"`, "Me, Viewer 2", 2),
+    (`{"id":1,"name":"Me"},`, "", "Me, Jeff", 2),
+    (`"Me"},{"id":2,"name":"Jeff"}`, `"Viewer 2"}`, "Viewer 2, Viewer 3", 2),
+    (`"chosen_id":2`, `"chosen_id":9`, "Me, Jeff", 1),
+    (`"newest_id":2`, `"newest_id":1`, "Me, Jeff", 2),
+    (`"roster"`, `"rooster"`, "Me, Viewer 2", 1),
+  )
+  text = json.encode(me_and_jeff())
+  expect text.contains(good)
+  history = read_history(text.replace(good, bad)) else panic("nothing was read")
+  expect history.sessions == me_and_jeff().sessions
+  expect history.roster.viewers.map(viewer => viewer.name).join(", ") == names
+  expect history.roster.chosen_id == chosen_id and history.roster.newest_id == 2
+}
+
+test "a run that has lost its viewer's id is left out, and the viewers and switches are kept" {
+  var history = me_and_jeff()
+  history.switch_run(1, false)
+  text = json.encode(history).replace(`"viewer_id":2`, each(`"viewer_id":"?"`, `"other":2`))
+  history.remove(2)
+  expect read_history(text) == history
+}
+
+const before_viewers: [u8] = embed "before_viewers.json"
+
+test "what's left of a damaged history from before there were viewers goes to Me" {
+  text = before_viewers.utf8_lossy().replace(`"hint":54`, `"hint":540`)
+  history = read_history(text) else panic("nothing was read")
+  expect history.roster == Roster() and history.runs_of(1).map(run => run.id) == [1]
 }
