@@ -26,3 +26,9 @@ pub fn remove(id: Int) { @saved.change(history => history.remove(id)) }
 pub fn switch_run(id: Int, is_on: Bool) { @saved.change(history => history.switch_run(id, is_on)) }
 
 pub fn choose_viewer(id: Int) { @saved.change(history => history.roster.choose(id)) }
+
+pub fn add_viewer(name: Str) { @saved.change(history => history.roster.add(name)) }
+
+pub fn rename_viewer(id: Int, name: Str) { @saved.change(history => history.roster.rename(id, name)) }
+
+pub fn remove_viewer(id: Int) { @saved.change(history => history.remove_viewer(id)) }

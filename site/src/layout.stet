@@ -1,6 +1,7 @@
 import icons { Icon }
 import router
 import widgets/dialog
+import ./viewer_picker { ViewerPicker }
 
 pub view Layout(children: view()) {
   live section = router.segments().first() else ""
@@ -21,6 +22,8 @@ pub view Layout(children: view()) {
           "Gallery"
         </a>
       </nav>
+      // A run's screen names its own viewer, who can't be changed there.
+      if @section != "measure" { <div class="picker"><ViewerPicker/></div> }
     </header>
     <main>children()</main>
     <dialog.ConfirmDialog/>

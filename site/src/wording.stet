@@ -2,6 +2,7 @@
 import ./curve { Curve }
 import ./drawing { nearest_eye }
 import ./reading { Hint, full_strength, hinted_reading }
+import ./roster { NameProblem, longest_name }
 import ./solids { Solid }
 import ./tuning { Tuning }
 import ./verdict { Verdict }
@@ -104,5 +105,13 @@ pub fn caption(tuned: Tuning) -> Text {
     :borrowed(hint, from) => "A guess from your {from.name}: {hint_text(hint)}"
     :not_found => "No balance point found, so no hint"
     :untried => "Not measured, so no hint"
+  }
+}
+
+pub fn refusal(problem: NameProblem) -> Text {
+  match problem {
+    :blank => "A name can’t be blank."
+    :too_long => "A name can have at most {longest_name} characters."
+    :taken => "Another viewer already has that name."
   }
 }
