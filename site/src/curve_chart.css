@@ -1,5 +1,5 @@
 .plot { display: grid; grid-template-columns: auto minmax(0, 1fr); gap: 1rem 0.75rem; padding: 1rem 0.5rem 0 0; }
-.ticks { grid-column: 2; }
+.hint-axis { grid-column: 2; }
 
 .shares {
   display: flex;

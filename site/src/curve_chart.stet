@@ -21,8 +21,13 @@ pub view CurveChart(trials: [Trial], outcome: Verdict) {
         <Setting hint={hint} times={tally_at(trials, hint)} run_count={trials.size / trial_count}/>
       }
     </svg>
-    <div class="ticks">
-      <span>"Toward amber"</span><span>"No hint"</span><span>"Toward blue"</span>
+    <div class="hint-axis">
+      <div class="ticks strengths">
+        for hint in -full_strength..=full_strength by 50 { <span>"{hint.abs()}%"</span> }
+      </div>
+      <div class="ticks">
+        <span>"Toward amber"</span><span>"No hint"</span><span>"Toward blue"</span>
+      </div>
     </div>
   </div>
 }

@@ -25,3 +25,12 @@ test "a run with no balance point has dots but no curve" {
   tab = open_after([(:cube, always_amber())], "/results")
   expect tab.count(css(".plot circle")) == 5 and tab.count(css(".plot polyline")) == 0
 }
+
+test "the hint axis has numbers, each under its own setting" {
+  tab = open_after([(:cube, balanced_at(30))], "/results")
+  expect tab.texts(css(".strengths span")) == ["100%", "50%", "0%", "50%", "100%"]
+  chart = tab.bounding_box(css(".plot .chart"))
+  places = tab.bounding_boxes(css(".strengths span"))
+    .map(label => ((label.x - chart.x) / chart.width).round_to(2))
+  expect places == [0.0, 0.25, 0.5, 0.75, 1.0]
+}
