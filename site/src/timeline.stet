@@ -18,6 +18,17 @@ fn scale_for(trials: [Trial]) -> Scale {
   Scale { low: min(hints.min() else 0, 0), high: max(hints.max() else 0, 1) }
 }
 
+// How much of the chart's height a label takes, with its gap from the bar.
+const label_height = 13.0
+
+// A label is set just beyond the end of its bar, or beyond the balance line if that's in the way.
+fn Scale.label_base(self, hint: Hint, balance: Hint?) -> F64 {
+  end = @down(hint)
+  line = @down(balance else return end)
+  beyond = if hint < 0 { line - end } else { end - line }
+  if 0.0 < beyond < label_height { line } else { end }
+}
+
 pub view Timeline(trials: [Trial], balance: Hint?) {
   live spans = spans_of(trials)
   live flips = flip_times(@spans)
@@ -57,7 +68,7 @@ view Hints(trials: [Trial], balance: Hint?) {
     for i, trial in trials key i {
       <text
         x="{across(i * trial_ms + trial_ms / 2)}%"
-        y="{@scale.down(trial.hint)}%"
+        y="{@scale.label_base(trial.hint, balance)}%"
         dy={if trial.hint < 0 { 16 } else { -7 }}
       >
         "{trial.hint.abs()}%"

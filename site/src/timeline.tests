@@ -1,5 +1,5 @@
 import test_tabs { css }
-import ./samples { always_amber, balanced_at }
+import ./samples { always_amber, balanced_at, strong, swaying }
 import ./viewer { open_after, ribbon }
 
 with test_tabs
@@ -34,4 +34,17 @@ test "the bars and the balance line are drawn to one scale" {
 test "a run with no balance point has no balance line" {
   tab = open_after([(:cube, always_amber())], "/results")
   expect tab.count(css(".hints rect")) == 10 and tab.count(css(".balance")) == 0
+}
+
+test "the balance line crosses no bar's label" {
+  tab = open_after(
+    [(:cube, each(balanced_at(30), balanced_at(-30), strong(), swaying(4600)))],
+    "/results",
+  )
+  line = tab.bounding_box(css(".hints .balance")).y
+  labels = tab.bounding_boxes(css(".hints text"))
+  expect labels.size == 10
+  for label in labels {
+    expect line < label.y - 1.0 or line > label.y + label.height + 1.0
+  }
 }
