@@ -27,11 +27,34 @@ h1 { font-size: clamp(1.2rem, 4vw, 1.9rem); }
 .whose { display: flex; align-items: center; gap: 0.4rem; overflow-wrap: anywhere; }
 .running :global(.ribbon) { opacity: 0.55; }
 
-/* On a phone that's held sideways, the keys go under the thumbs. */
+/* On a phone that's held sideways, the keys go under the thumbs. The progress goes below them, which
+   leaves the solid all the rest of the height. */
 @media (max-height: 30rem) and (orientation: landscape) {
-  .measure { display: grid; grid-template-columns: 100%; justify-items: center; gap: 0; }
-  .prompt { height: 3rem; }
+  .measure {
+    --side: calc(100svh - 7rem);
+    display: grid;
+    grid-template: 3rem var(--side) / 100%;
+    justify-items: center;
+    gap: 0;
+    padding: 0;
+  }
+
+  .prompt { gap: 0; height: 3rem; }
   h1 { font-size: 1.2rem; }
-  .stage { grid-area: 2 / 1; width: calc(100svh - 11.5rem); }
-  .measure :global(div.keys) { grid-area: 2 / 1; gap: calc(100svh - 10rem); width: 100%; }
+  .stage { grid-area: 2 / 1; width: var(--side); }
+  .measure :global(div.keys) { grid-area: 2 / 1; gap: var(--side); width: 100%; margin-bottom: 3rem; }
+
+  .progress {
+    display: grid;
+    grid-area: 2 / 1;
+    grid-template: "ribbon . whose" "count . pause" / minmax(0, 1fr) var(--side) minmax(0, 1fr);
+    align-self: end;
+    gap: 0;
+    width: 100%;
+    margin: 0 0 0.5rem;
+  }
+
+  .count { grid-area: count; }
+  .whose { grid-area: whose; justify-self: end; }
+  .progress button { grid-area: pause; justify-self: end; }
 }

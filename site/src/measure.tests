@@ -189,3 +189,18 @@ test "a button counts for as long as it's held, and a right click isn't an answe
 test "the screen names the viewer who's being measured" {
   expect open_with(me_and_jeff(), "/measure/cube").texts(css(".whose")) == ["Jeff"]
 }
+
+test "on a sideways phone, the cube is at least 200 pixels tall, and clear of the controls" {
+  tab = open("/measure/cube")
+  tab.resize(844, 390)
+  cube = role(:img, "A wire cube")
+  box = tab.bounding_box(cube)
+  expect box.y + box.height <= 390.0
+
+  // Its top corner ends the blue face's left wire, and its bottom one the amber face's right wire.
+  expect tab.color_at(cube, 0.377 * box.width, box.height / 2.0 - 100.0).a == 255
+  expect tab.color_at(cube, 0.623 * box.width, box.height / 2.0 + 100.0).a == 255
+  for control in tab.bounding_boxes(css(".key, .prompt, .progress > *")) {
+    expect not control.overlaps(box)
+  }
+}
