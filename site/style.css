@@ -30,6 +30,10 @@ h2 { font-size: 1.6rem; }
 .empty { gap: 1rem; padding-block: 22vh; }
 canvas { display: block; width: 100%; height: auto; }
 
+/* A viewer's name can be one long word. */
+.empty, dialog.confirm h2 { overflow-wrap: anywhere; }
+.empty button { height: auto; white-space: normal; }
+
 /* What the two charts share. */
 .chart { display: block; width: 100%; overflow: visible; }
 .chart .axis { stroke: var(--rule); }

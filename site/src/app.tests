@@ -1,6 +1,6 @@
 import test_tabs { css, open_blank_tab }
 import ./samples { always_amber, balanced_at }
-import ./viewer { open, open_after }
+import ./viewer { me_and_jeff, open, open_after, open_with }
 
 with test_tabs
 
@@ -18,6 +18,20 @@ test "a run needs no scrolling, however the screen is held" {
   tab.resize(width, height)
   last = tab.bounding_box("Pause")
   expect last.y + last.height <= F64(height)
+}
+
+test "the widest name fits a phone, and doesn't make a run need scrolling" {
+  set_time_limit(120s)
+  address = each("/results?id=1", "/measure/cube")
+  var history = me_and_jeff()
+  history.roster.rename(1, "M".repeat(20))
+  history.roster.rename(2, "W".repeat(20))
+  tab = open_with(history, address)
+  for (width, height) in [(340, 667), (667, 375)] {
+    tab.resize(width, height)
+    expect not tab.overflows_horizontally(css("html"))
+    for box in tab.bounding_boxes(css("main button")) { expect box.y + box.height <= F64(height) }
+  }
 }
 
 test "an address with no such solid leads back to the start" {

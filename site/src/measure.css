@@ -24,7 +24,8 @@ h1 { font-size: clamp(1.2rem, 4vw, 1.9rem); }
   font-variant-numeric: tabular-nums;
 }
 
-.whose { display: flex; align-items: center; gap: 0.4rem; overflow-wrap: anywhere; }
+.whose { display: flex; flex: 1 1 0; align-items: center; justify-content: end; gap: 0.3rem; min-width: 0; }
+.whose span { overflow: hidden; text-overflow: ellipsis; white-space: pre; }
 .running :global(.ribbon) { opacity: 0.55; }
 
 /* On a phone that's held sideways, the keys go under the thumbs. The progress goes below them, which
@@ -55,6 +56,6 @@ h1 { font-size: clamp(1.2rem, 4vw, 1.9rem); }
   }
 
   .count { grid-area: count; }
-  .whose { grid-area: whose; justify-self: end; }
+  .whose { grid-area: whose; }
   .progress button { grid-area: pause; justify-self: end; }
 }

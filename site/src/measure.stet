@@ -109,7 +109,8 @@ view Measurement(solid: Solid, viewer: Viewer, on.lost) {
         {flip_times(@spans).size.with_noun("flip", "flips")}
       </p>
       <p class="muted whose">
-        <Icon name={icons.user}/>{archive.roster.find(viewer.id)?.name else viewer.name}
+        <Icon name={icons.user}/>
+        <span>{archive.roster.find(viewer.id)?.name else viewer.name}</span>
       </p>
       <button class="ghost small" disabled={not @is_counting} on.click={@watch.pause(now())}>
         "Pause"

@@ -8,7 +8,8 @@ ul { gap: 0.25rem; margin: 0; padding: 0 0 0.75rem; border-bottom: 1px solid var
 li { display: flex; align-items: center; gap: 0.25rem; }
 .name { flex: 1; justify-content: space-between; min-width: 0; }
 
-form { display: flex; flex: 1; flex-flow: row wrap; align-items: end; gap: 0.5rem; min-width: 0; }
+form { display: flex; flex: 1; flex-flow: row wrap; gap: 0.5rem; min-width: 0; }
 label { flex: 1 1 8rem; min-width: 0; overflow-wrap: anywhere; }
 input { min-width: 0; }
+form button { align-self: end; }
 form p { flex-basis: 100%; font-size: 0.9rem; }
