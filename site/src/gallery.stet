@@ -5,7 +5,7 @@ import ./layout { Layout }
 import ./picture { Picture }
 import ./reading { Hint }
 import ./solids { Solid }
-import ./tuning { Tuning, tuning_for }
+import ./tuning { Tuning, tunings_for }
 import ./wording
 
 const radians_per_second = 0.5
@@ -14,7 +14,7 @@ view Gallery() at "/gallery" in Layout {
   var has_hints = true
   var is_spinning = false
   var spin = 0.0
-  live tunings = Solid.all.map(solid => tuning_for(solid, archive.chosen_runs))
+  live tunings = tunings_for(archive.chosen_runs)
   live is_personal = @tunings.any(tuned => tuned is :own(_, _))
 
   // A solid that stops goes back to the pose in which it was measured.

@@ -1,5 +1,5 @@
-.runs { display: grid; gap: 0.25rem; margin: 0; padding: 0; outline: none; --ribbon-height: 0.9rem; }
-li { display: flex; align-items: center; gap: 0.5rem; }
+.runs { margin: 0; padding: 0; outline: none; --ribbon-height: 0.9rem; }
+li { display: flex; align-items: center; gap: 0.5rem; padding-bottom: 0.25rem; }
 
 a {
   display: grid;

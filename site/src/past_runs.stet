@@ -17,7 +17,8 @@ pub view PastRuns(current: Int) {
     Solid.all.flat_map(solid => counted_runs(solid, archive.chosen_runs).map(run => run.id))
 
   <ul class="runs" tabindex="-1">
-    for session in archive.chosen_runs.reversed() {
+    // Each row fits a curve, so only those near the window are drawn.
+    for session in archive.chosen_runs.reversed() row_height 70 {
       <PastRun
         session={session}
         is_current={session.id == current}

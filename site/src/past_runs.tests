@@ -110,3 +110,17 @@ test "a run that's switched off has no say in which solid lends, as another tab 
   tab.click(switch_of(1))
   expect gallery.texts(css(".caption"))[0] == "A guess from your star: 30% toward amber"
 }
+
+test "the oldest of 200 runs can be scrolled to and switched off" {
+  set_time_limit(120s)
+  tab = open_after(List.filled(200, (Solid.cube, balanced_at(20))), "/results")
+  for _ in 0..3 {
+    tab.scroll_by(css("html"), 0.0, 20_000.0)
+    wait(100ms)
+  }
+
+  oldest = css("li:has(#run-1) .counting")
+  expect tab.texts(oldest) == ["Count this run Too old to count"]
+  tab.click(switch_of(1))
+  expect tab.texts(oldest) == ["Count this run"] and not tab.is_checked(switch_of(1))
+}

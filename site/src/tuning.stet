@@ -22,8 +22,16 @@ pub fn Tuning.hint(self) -> Hint {
   if self is :own(hint, _) | :borrowed(hint, _) { hint } else { 0 }
 }
 
-// `sessions` are one viewer's, with the oldest first.
-pub fn tuning_for(solid: Solid, sessions: [Session]) -> Tuning {
+// One for each of `Solid.all`. The sessions are one viewer's, with the oldest first.
+pub fn tunings_for(sessions: [Session]) -> List<Tuning> {
+  // Judging is slow, so it's done once for each solid, however many others borrow from it.
+  balances = Solid.all.map(solid => combined_balance(counted_runs(solid, sessions)))
+  Solid.all.map(solid => tuning_for(solid, sessions, balances))
+}
+
+fn tuning_for(solid: Solid, sessions: [Session], balances: [Hint?]) -> Tuning {
+  proved require balances.size == Solid.all.size
+  proved require every other: Solid { balances[Int(other)] == combined_balance(counted_runs(other, sessions)) }
   spec counted = counted_runs(solid, sessions)
 
   // A solid that has counted runs goes by those alone. So one that defeated the viewer isn't passed
@@ -50,18 +58,13 @@ pub fn tuning_for(solid: Solid, sessions: [Session]) -> Tuning {
 
   runs = counted_runs(solid, sessions)
   if not runs.is_empty() {
-    return if combined_balance(runs) is some(hint) { :own(hint, runs.size) } else { :not_found }
+    return if balances[Int(solid)] is some(hint) { :own(hint, runs.size) } else { :not_found }
   }
 
-  // Judging is slow, so each solid is asked only once.
-  var asked = List<Solid>()
   for session in reverse sessions {
-    if not session.is_switched_on or asked.has(session.solid) { continue }
-    if combined_balance(counted_runs(session.solid, sessions)) is some(hint) {
+    if session.is_switched_on and balances[Int(session.solid)] is some(hint) {
       return :borrowed(hint, session.solid)
     }
-
-    asked.push(session.solid)
   }
 
   :untried
