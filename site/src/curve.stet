@@ -14,10 +14,19 @@ pub fn Curve.blue_share(self, hint: Hint) -> F64 { 1.0 / (1.0 + (-@log_odds(hint
 
 data Observation { hint: Hint, amber_ms: F64, blue_ms: F64 }
 
+// How surprising a millisecond of amber is, at each hint within `reach` of a curve's center. That's
+// slow to work out, and is the same wherever the center is.
+data Shape { width: F64, reach: Int, surprises: List<F64> }
+
+fn Shape.new(width: F64, reach: Int) -> Shape {
+  surprises = List.filled_by(2 * reach + 1, i => (F64(i - reach) / width).exp().log1p())
+  Shape { width, reach, surprises }
+}
+
 // The negative log of the observation's likelihood. Undecided time has no say in it.
-fn Curve.surprise(self, seen: Observation) -> F64 {
-  odds = @log_odds(seen.hint)
-  seen.amber_ms * odds.exp().log1p() + seen.blue_ms * (-odds).exp().log1p()
+fn Shape.surprise(self, center: Hint, seen: Observation) -> F64 {
+  offset = seen.hint - center
+  seen.amber_ms * @surprises[@reach + offset] + seen.blue_ms * @surprises[@reach - offset]
 }
 
 // The likeliest curve whose center is from `low` to `high`. There are few enough to try them all.
@@ -31,11 +40,13 @@ pub fn fit(trials: [Trial], low: Hint, high: Hint) -> Curve {
     blue_ms: F64(time_seen(trial.spans, :blue)),
   })
 
+  reach = trials.map(trial => max(trial.hint - low, high - trial.hint)).max() else 0
+  shapes = widths.map(width => Shape(width, reach))
   var best = Curve { center: low, width: widths[0] }, least = F64.infinity()
   for center in low..=high {
-    for width in widths {
-      curve = Curve { center, width }
-      surprise = observations.sum(seen => curve.surprise(seen))
+    for shape in shapes {
+      curve = Curve { center, width: shape.width }
+      surprise = observations.sum(seen => shape.surprise(center, seen))
       if surprise < least { (best, least) = (curve, surprise) }
     }
   }
