@@ -29,6 +29,8 @@ pub fn choose_viewer(id: Int) { @saved.change(history => history.roster.choose(i
 
 pub fn add_viewer(name: Str) { @saved.change(history => history.roster.add(name)) }
 
-pub fn rename_viewer(id: Int, name: Str) { @saved.change(history => history.roster.rename(id, name)) }
+pub fn rename_viewer(id: Int, name: Str) {
+  @saved.change(history => history.roster.rename(id, name))
+}
 
 pub fn remove_viewer(id: Int) { @saved.change(history => history.remove_viewer(id)) }

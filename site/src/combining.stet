@@ -19,11 +19,7 @@ pub fn counted_runs(solid: Solid, sessions: [Session]) -> List<Session> {
   runs[max(runs.size - most_counted, 0)..]
 }
 
-pub fn trials_of(runs: [Session]) -> List<Trial> {
-  claim result == runs.flat_map(run => run.trials)
-
-  runs.flat_map(run => run.trials)
-}
+pub fn trials_of(runs: [Session]) -> List<Trial> { runs.flat_map(run => run.trials) }
 
 pub fn combined_balance(runs: [Session]) -> Hint? {
   spec trials = runs.flat_map(run => run.trials)

@@ -22,10 +22,7 @@ pub type Roster {
   claim every viewer in @viewers { viewer.id <= @newest_id }
   // allow(slow-guard): each viewer was typed in by hand, so there are few.
   claim every later in 0..@viewers.size {
-    every earlier in 0..later {
-      @viewers[earlier].id < @viewers[later].id
-        and unicode.name_key(@viewers[earlier].name) != unicode.name_key(@viewers[later].name)
-    }
+    every earlier in 0..later { @viewers[earlier].id < @viewers[later].id }
   }
 
 pub Roster is Json
@@ -120,18 +117,29 @@ pub fn Roster.remove(edit self, id: Int) {
   if @chosen_id == id { @chosen_id = @viewers[0].id }
 }
 
-// Rebuilds a damaged roster from the viewers who could be read, and the ids that own runs. An owner
+// Rebuilds a saved roster from the viewers who could be read, and the ids that own runs. An owner
 // whose name was lost gets a stand-in, so that their runs neither vanish nor go to someone else.
-pub fn Roster.rebuild(readable: [Viewer], owner_ids: [Int], chosen_id: Int?, newest_id: Int) -> Roster {
+pub fn Roster.rebuild(
+  readable: [Viewer],
+  owner_ids: [Int],
+  chosen_id: Int?,
+  newest_id: Int,
+) -> Roster {
   var viewers = List<Viewer>()
   for id in (readable.map(viewer => viewer.id) + owner_ids).sorted() {
     if viewers.any(viewer => viewer.id >= id) { continue }
-    wanted = readable.first_where(viewer => viewer.id == id)?.name else (if id == first_viewer_id { "Me" } else { "" })
+    wanted = readable.first_where(viewer => viewer.id == id)?.name
+      else (if id == first_viewer_id { "Me" } else { "" })
     viewers.push(Viewer { id, name: name_or_stand_in(wanted, viewers) })
   }
 
   if viewers.is_empty() { viewers = Roster().viewers }
-  var roster = Roster { viewers, chosen_id: viewers[0].id, newest_id: max(newest_id, viewers[viewers.size - 1].id) }
+  var roster = Roster {
+    viewers,
+    chosen_id: viewers[0].id,
+    newest_id: max(newest_id, viewers[viewers.size - 1].id),
+  }
+
   if chosen_id is some(id) { roster.choose(id) }
   roster
 }

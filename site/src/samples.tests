@@ -31,7 +31,8 @@ pub fn balanced_at(center: Int) -> WholeRun {
 
 pub fn always_amber() -> WholeRun { List.filled_by(10, i => held(min(25 * i, 100), amber: 8000)) }
 
-// A run with the page's own hints. Each trial is amber for as long as its number gives, and then blue.
+// A run with the page's own hints. Each trial is amber for as long as its number gives, and then
+// blue.
 pub fn answered(amber_ms: fn(Int) -> Int) -> WholeRun {
   var run = Run()
   for number in 1..=10 {
@@ -43,6 +44,10 @@ pub fn answered(amber_ms: fn(Int) -> Int) -> WholeRun {
 }
 
 // What `viewer.run_at` records.
-pub fn swaying(ms: Int) -> WholeRun { answered(number => if number % 2 == 1 { ms } else { trial_ms - ms }) }
+pub fn swaying(ms: Int) -> WholeRun {
+  answered(number => if number % 2 == 1 { ms } else { trial_ms - ms })
+}
 
-pub fn strong() -> WholeRun { answered(number => if number is 3 | 5 | 7 | 9 { 0 } else { trial_ms }) }
+pub fn strong() -> WholeRun {
+  answered(number => if number is 3 | 5 | 7 | 9 { 0 } else { trial_ms })
+}

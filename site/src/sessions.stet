@@ -48,16 +48,23 @@ pub data History { sessions: List<Session> = [], last_id: Int = 0, roster: Roste
 pub History is Json
 
 pub fn History.runs_of(self, viewer_id: Int) -> List<Session> {
-  claim result == @sessions.filter(session => session.viewer_id == viewer_id)
+  // All of theirs, and nobody else's.
+  claim every run in result { run.viewer_id == viewer_id }
+  claim every session in @sessions { session.viewer_id != viewer_id or result.has(session) }
 
   @sessions.filter(session => session.viewer_id == viewer_id)
 }
 
 pub fn read_history(text: Str) -> History? {
   var history = json.decode_saved<History>(text) catch _ { try salvage(text) }
-  if history.sessions.any(session => not history.roster.has(session.viewer_id)) {
-    history = try salvage(text)
-  }
+
+  // Even a roster that can be read may lack a run's owner, or have a name twice.
+  history.roster = Roster.rebuild(
+    history.roster.viewers,
+    history.sessions.map(session => session.viewer_id),
+    history.roster.chosen_id,
+    history.roster.newest_id,
+  )
 
   // If a new run were given a saved one's id, deleting either would delete both.
   for session in history.sessions { history.last_id = max(history.last_id, session.id) }
@@ -110,6 +117,9 @@ pub fn History.add(
 
   // Ids only go up, so a link to a deleted run never opens another.
   claim if result is some(id) { id > old @last_id and @last_id == id }
+
+  // Neither this nor any change below touches another viewer's runs.
+  claim every other: Int { other == viewer_id or @runs_of(other) == old @runs_of(other) }
   claim identical(@roster, old @roster)
 
   if not @roster.has(viewer_id) { return none }
@@ -118,12 +128,26 @@ pub fn History.add(
   @last_id
 }
 
+spec fn owns(history: History, viewer_id: Int, run_id: Int) -> Bool {
+  any session in history.sessions { session.id == run_id and session.viewer_id == viewer_id }
+}
+
 pub fn History.remove(edit self, id: Int) {
   // That run goes, and no other does. Its id stays used.
   claim @sessions == (old @sessions).filter(session => session.id != id)
   claim identical(self, History { ..old self, sessions: @sessions })
+  claim every viewer_id: Int {
+    owns(old self, viewer_id, id) or @runs_of(viewer_id) == old @runs_of(viewer_id)
+  }
 
   @sessions.retain(session => session.id != id)
+  prove every viewer_id: Int {
+    owns(old self, viewer_id, id) or @runs_of(viewer_id) == old @runs_of(viewer_id)
+  } by {
+    if not owns(old self, viewer_id, id) {
+      removing_others_doesnt_show(old @sessions, session => session.id != id, viewer_id)
+    }
+  }
 }
 
 pub fn History.switch_run(edit self, id: Int, is_on: Bool) {
@@ -135,9 +159,20 @@ pub fn History.switch_run(edit self, id: Int, is_on: Bool) {
   })
 
   claim identical(self, History { ..old self, sessions: @sessions })
+  claim every viewer_id: Int {
+    owns(old self, viewer_id, id) or @runs_of(viewer_id) == old @runs_of(viewer_id)
+  }
 
   for edit session in @sessions {
     if session.id == id { session.is_switched_on = is_on }
+  }
+
+  prove every viewer_id: Int {
+    owns(old self, viewer_id, id) or @runs_of(viewer_id) == old @runs_of(viewer_id)
+  } by {
+    if not owns(old self, viewer_id, id) {
+      edits_to_others_dont_show(old @sessions, @sessions, viewer_id)
+    }
   }
 }
 
@@ -150,8 +185,43 @@ pub fn History.remove_viewer(edit self, id: Int) {
     @sessions == (old @sessions).filter(session => session.viewer_id != id)
   }
 
+  claim every other: Int { other == id or @runs_of(other) == old @runs_of(other) }
   claim @last_id == old @last_id
 
   @roster.remove(id)
   if not @roster.has(id) { @sessions.retain(session => session.viewer_id != id) }
+  prove every other: Int { other == id or @runs_of(other) == old @runs_of(other) } by {
+    if other != id {
+      removing_others_doesnt_show(old @sessions, session => session.viewer_id != id, other)
+    }
+  }
+}
+
+proof fn edits_to_others_dont_show(before: [Session], after: [Session], viewer_id: Int) {
+  require before.size == after.size
+  require every at in 0..before.size {
+    before[at] == after[at]
+      or (before[at].viewer_id != viewer_id and after[at].viewer_id != viewer_id)
+  }
+
+  claim after.filter(session => session.viewer_id == viewer_id)
+    == before.filter(session => session.viewer_id == viewer_id)
+
+  if before.size > 0 {
+    edits_to_others_dont_show(before[..before.size - 1], after[..after.size - 1], viewer_id)
+  }
+}
+
+proof fn removing_others_doesnt_show(
+  sessions: [Session],
+  is_kept: fn(Session) -> Bool,
+  viewer_id: Int,
+) {
+  require every session in sessions { is_kept(session) or session.viewer_id != viewer_id }
+  claim sessions.filter(is_kept).filter(session => session.viewer_id == viewer_id)
+    == sessions.filter(session => session.viewer_id == viewer_id)
+
+  if sessions.size > 0 {
+    removing_others_doesnt_show(sessions[..sessions.size - 1], is_kept, viewer_id)
+  }
 }

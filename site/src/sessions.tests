@@ -1,4 +1,5 @@
 import ./samples { always_amber, balanced_at }
+import ./tuning { tunings_for }
 import ./viewer { me_and_jeff }
 
 fn two_runs() -> History {
@@ -69,4 +70,39 @@ test "what's left of a damaged history from before there were viewers goes to Me
   text = before_viewers.utf8_lossy().replace(`"hint":54`, `"hint":540`)
   history = read_history(text) else panic("nothing was read")
   expect history.roster == Roster() and history.runs_of(1).map(run => run.id) == [1]
+}
+
+type Step =
+  | join
+  | choose
+  | rename
+  | leave
+  | measure(Solid, i8)
+  | switch_latest(Bool)
+  | delete_latest
+
+type Actor = Int where 1 <= it <= 4
+type Steps = List<(Actor, Step)> where it.size <= 16
+
+test "no viewer's step changes another's gallery, and each outlasts a reload" (steps: Steps) {
+  set_time_limit(120s)
+  var history = me_and_jeff()
+  for number, (actor, step) in steps {
+    others = history.roster.viewers.map(viewer => viewer.id).filter(id => id != actor)
+    galleries = others.map(id => tunings_for(history.runs_of(id)))
+    latest = history.runs_of(actor).last()?.id
+    match step {
+      :join => history.roster.add("Guest {number}")
+      :choose => history.roster.choose(actor)
+      :rename => history.roster.rename(actor, "Guest {number}")
+      :leave => history.remove_viewer(actor)
+      :measure(solid, lean) =>
+        _ = history.add(actor, solid, Clock.now(), balanced_at(Int(lean) / 3))
+      :switch_latest(is_on) => history.switch_run(latest else continue, is_on)
+      :delete_latest => history.remove(latest else continue)
+    }
+
+    expect others.map(id => tunings_for(history.runs_of(id))) == galleries
+    expect read_history(json.encode(history)) == history
+  }
 }

@@ -22,8 +22,39 @@ pub fn Tuning.hint(self) -> Hint {
   if self is :own(hint, _) | :borrowed(hint, _) { hint } else { 0 }
 }
 
+// The gallery makes no balance up, and overlooks none. A solid that has counted runs goes by those
+// alone, so one that defeated the viewer isn't passed off as balanced with another's hint.
+spec fn is_due(tuned: Tuning, solid: Solid, sessions: [Session]) -> Bool {
+  counted = counted_runs(solid, sessions)
+  match tuned {
+    :own(hint, run_count) =>
+      run_count == counted.size and run_count > 0 and combined_balance(counted) == hint
+    :not_found => counted.size > 0 and combined_balance(counted) is none
+    :borrowed(hint, from) => counted.size == 0
+      and combined_balance(counted_runs(from, sessions)) == hint
+      and has_no_newer_lender(from, sessions)
+    :untried => counted.size == 0
+      and (every other: Solid { combined_balance(counted_runs(other, sessions)) is none })
+  }
+}
+
+// A solid's newest run that's switched on is always a counted one.
+spec fn has_no_newer_lender(from: Solid, sessions: [Session]) -> Bool {
+  any at in 0..sessions.size {
+    sessions[at].solid == from
+      and sessions[at].is_switched_on
+      and (every later in at + 1..sessions.size {
+        not sessions[later].is_switched_on
+          or combined_balance(counted_runs(sessions[later].solid, sessions)) is none
+      })
+  }
+}
+
 // One for each of `Solid.all`. The sessions are one viewer's, with the oldest first.
 pub fn tunings_for(sessions: [Session]) -> List<Tuning> {
+  claim result.size == Solid.all.size
+  claim every solid: Solid { is_due(result[Int(solid)], solid, sessions) }
+
   // Judging is slow, so it's done once for each solid, however many others borrow from it.
   balances = Solid.all.map(solid => combined_balance(counted_runs(solid, sessions)))
   Solid.all.map(solid => tuning_for(solid, sessions, balances))
@@ -31,30 +62,11 @@ pub fn tunings_for(sessions: [Session]) -> List<Tuning> {
 
 fn tuning_for(solid: Solid, sessions: [Session], balances: [Hint?]) -> Tuning {
   proved require balances.size == Solid.all.size
-  proved require every other: Solid { balances[Int(other)] == combined_balance(counted_runs(other, sessions)) }
-  spec counted = counted_runs(solid, sessions)
-
-  // A solid that has counted runs goes by those alone. So one that defeated the viewer isn't passed
-  // off as balanced with another's hint.
-  claim (result is :own(_, _) | :not_found) == (counted.size > 0)
-
-  // The gallery makes no balance up, and overlooks none.
-  claim match result {
-    :own(hint, run_count) => combined_balance(counted) == hint and run_count == counted.size
-    :not_found => combined_balance(counted) is none
-    :borrowed(hint, from) => combined_balance(counted_runs(from, sessions)) == hint
-    :untried => every other: Solid { combined_balance(counted_runs(other, sessions)) is none }
+  proved require every other: Solid {
+    balances[Int(other)] == combined_balance(counted_runs(other, sessions))
   }
 
-  // No solid with a newer counted run has a balance to lend.
-  claim if result is :borrowed(_, from) {
-    any at in 0..sessions.size {
-      sessions[at].solid == from and sessions[at].is_switched_on
-        and (every later in at + 1..sessions.size {
-          not sessions[later].is_switched_on or combined_balance(counted_runs(sessions[later].solid, sessions)) is none
-        })
-    }
-  }
+  claim is_due(result, solid, sessions)
 
   runs = counted_runs(solid, sessions)
   if not runs.is_empty() {
@@ -68,4 +80,13 @@ fn tuning_for(solid: Solid, sessions: [Session], balances: [Hint?]) -> Tuning {
   }
 
   :untried
+}
+
+// Whatever other runs there are, the same counted runs give a solid the same hint.
+pub proof fn only_counted_runs_matter(solid: Solid, these: [Session], those: [Session]) {
+  require counted_runs(solid, these).size > 0
+  require counted_runs(solid, these) == counted_runs(solid, those)
+  claim if tunings_for(these) returns first {
+    if tunings_for(those) returns second { first[Int(solid)] == second[Int(solid)] }
+  }
 }
