@@ -42,21 +42,34 @@ A nearly flat curve gives no balance point, and the results say "The hints barel
 
 A balance point is an estimate, and hasn't been checked on people. Nothing corrects for your reaction time, or for the half second in which each trial glides to its hint.
 
-How close it comes depends mostly on how strongly hints sway you. `run.tests` gives each of these made-up viewers 600 runs, with true balances from 70% toward amber to 80% toward blue. *Sway* is how many points of hint make them hold a reading 2.7 times as long.
+How close it comes depends mostly on how strongly hints sway you, and on how many runs count. `run.tests` gives each of these made-up viewers 600 tries, with true balances from 70% toward amber to 80% toward blue. *Sway* is how many points of hint make them hold a reading 2.7 times as long. The figures are for **one / three / five** runs in a try.
 
-| Sway | Answers | Holds a reading for about | Runs too flat for a balance | Other runs with no balance | Runs that miss by eight points or more | Worst miss |
+| Sway | Answers | Holds a reading for about | Tries too flat for a balance | Other tries with no balance | Tries that miss by eight points or more | Worst miss, in points |
 |-|-|-|-|-|-|-|
-| 30 points | at once | 2.5 s | 0 | 0 | 5 | 9 points |
-| 30 points | 400 ms late | 2.5 s | 0 | 1 | 5 | 9 points |
-| 30 points | the wrong way round in the first trial | 2.5 s | 139 | 2 | 53 | 14 points |
-| 80 points | at once | 2.5 s | 57 | 4 | 171 | 25 points |
-| 80 points | 400 ms late | 3 s | 51 | 6 | 201 | 23 points |
+| 30 points | at once | 2.5 s | 0 / 0 / 0 | 0 / 0 / 0 | 5 / 0 / 0 | 9 / 4 / 4 |
+| 30 points | 400 ms late | 2.5 s | 0 / 0 / 0 | 1 / 0 / 0 | 5 / 0 / 0 | 9 / 5 / 5 |
+| 30 points | the wrong way round in each run's first trial | 2.5 s | 139 / 135 / 130 | 2 / 0 / 0 | 53 / 8 / 2 | 14 / 9 / 8 |
+| 80 points | at once | 2.5 s | 57 / 14 / 5 | 4 / 0 / 0 | 171 / 34 / 4 | 25 / 11 / 8 |
+| 80 points | 400 ms late | 3 s | 51 / 22 / 5 | 6 / 0 / 0 | 201 / 74 / 21 | 23 / 13 / 12 |
 
-So a run is nearly always within eight points only for a strongly swayed viewer. It can also name a favorite that isn't there. Given a true balance of 0, the first viewer was told of one in 4 runs of 100, and the last in 12. One who's like the first, but holds each reading for 8 s, was told of one in 24.
+So one run is nearly always within eight points only for a strongly swayed viewer, and a weakly swayed one needs about five. More runs don't sharpen a curve that's flattened by the same mistake in each.
 
-One run can't always tell chance from sway. A viewer whom hints don't sway at all still gets a balance in 131 runs of 600 if they hold each reading for about 2.5 s, and in 569 if they hold it for about 8 s, as long as a trial.
+Chance can also name a favorite that isn't there. These viewers have a true balance of 0.
 
-These figures cover one simple model, whose viewers never hesitate or tire, and feel each hint without its glide. People may do worse.
+| Told of a favorite, in 100 tries | One run | Three | Five |
+|-|-|-|-|
+| The first viewer above | 4 | 0 | 0 |
+| The last | 12 | 0 | 0 |
+| One like the first, who holds each reading for 8 s | 24 | 9 | 2 |
+
+And it can give a balance to a viewer whom hints don't sway at all. Combining all but ends that if they flip often, but not if they hold a reading for as long as a trial.
+
+| Given a balance, in 600 tries | One run | Three | Five |
+|-|-|-|-|
+| Unswayed, and holds each reading for about 2.5 s | 131 | 9 | 2 |
+| Unswayed, and holds each for about 8 s | 569 | 454 | 412 |
+
+These figures cover one simple model, whose viewers never hesitate or tire, keep the same balance from run to run, and feel each hint without its glide. People may do worse.
 
 ## The rules that it keeps
 

@@ -72,7 +72,7 @@ data Viewer { hold_ms: F64 = 2500.0, sway: F64 = 30.0, late_ms: Int = 0, odd_tri
 const step_ms = 100
 const sluggish = Viewer { hold_ms: 3000.0, sway: 80.0, late_ms: 400 }
 
-fn measure(viewer: Viewer, balance: Int, seed: Int) -> Verdict {
+fn trials_by(viewer: Viewer, balance: Int, seed: Int) -> List<Trial> {
   var rng = random.new(seed), run = Run(), seen = Reading.amber, patience = 1.0
   var unreported = List<Reading?>()
   unreported.grow_by(viewer.late_ms / step_ms, none)
@@ -84,7 +84,11 @@ fn measure(viewer: Viewer, balance: Int, seed: Int) -> Verdict {
     run.record(unreported.remove(0), step_ms)
   }
 
-  judge(run.finished)
+  run.finished
+}
+
+fn measure(viewer: Viewer, balance: Int, seed: Int) -> Verdict {
+  judge(trials_by(viewer, balance, seed))
 }
 
 test "a run finds a prompt, strongly swayed viewer's balance to within eight points" {
@@ -117,13 +121,13 @@ test "whichever trial misleads it, a run goes on to look near the true balance" 
   expect found_none == 1 and flat == 6
 }
 
-// Of 600 runs, how many were too flat for a balance, how many others found none, how many missed
+// Of 600 tries, how many were too flat for a balance, how many others found none, how many missed
 // the true one by eight points or more, and the worst miss.
-fn misses(viewer: Viewer) -> (Int, Int, Int, Int) {
+fn misses(viewer: Viewer, run_count: Int = 1) -> (Int, Int, Int, Int) {
   var flat = 0, distances = List<Int>()
   for balance in [-70, -30, 0, 12, 45, 80] {
     for seed in 0..100 {
-      outcome = measure(viewer, balance, seed)
+      outcome = combine(viewer, balance, seed, run_count)
       if outcome is :flat(_) { flat += 1 }
       if outcome.balance() is some(found) { distances.push((found - balance).abs()) }
     }
@@ -179,8 +183,47 @@ test "weak sway or strong, a false favorite is seldom named, and a real one usua
   }
 }
 
-// Of 100 runs, how many have a headline that begins with these words.
-fn times_told(viewer: Viewer, balance: Int, words: Str) -> Int {
-  headlines = List.filled_by(100, seed => headline(measure(viewer, balance, seed)))
+// Of 100 tries, how many have a headline that begins with these words.
+fn times_told(viewer: Viewer, balance: Int, words: Str, run_count: Int = 1) -> Int {
+  headlines = List.filled_by(100, seed => headline(combine(viewer, balance, seed, run_count)))
   headlines.count(told => told.starts_with(words))
+}
+
+// The verdict on several runs together. The first is the one that `measure` makes with this seed.
+fn combine(viewer: Viewer, balance: Int, seed: Int, run_count: Int) -> Verdict {
+  var trials = List<Trial>()
+  for index in 0..run_count {
+    trials.append(trials_by(viewer, balance, seed + 1000 * index))
+  }
+
+  judge(trials)
+}
+
+// README.md quotes these figures too.
+test "three runs together are more accurate than one, and five than three" {
+  set_time_limit(240s)
+  (viewer, with_three, with_five) = each(
+    (Viewer {}, (0, 0, 0, 4), (0, 0, 0, 4)),
+    (Viewer { late_ms: 400 }, (0, 0, 0, 5), (0, 0, 0, 5)),
+    (Viewer { odd_trial: 0 }, (135, 0, 8, 9), (130, 0, 2, 8)),
+    (Viewer { sway: 80.0 }, (14, 0, 34, 11), (5, 0, 4, 8)),
+    (sluggish, (22, 0, 74, 13), (5, 0, 21, 12)),
+  )
+  expect misses(viewer, run_count: 3) == with_three and misses(viewer, run_count: 5) == with_five
+}
+
+test "more runs seldom give an unswayed viewer a balance, unless they're slow to flip" {
+  set_time_limit(240s)
+  (hold_ms, run_count, times) =
+    each((2500.0, 3, 9), (2500.0, 5, 2), (8000.0, 3, 454), (8000.0, 5, 412))
+  viewer = Viewer { hold_ms, sway: F64.infinity() }
+  outcomes = List.filled_by(600, seed => combine(viewer, 0, seed, run_count))
+  expect outcomes.count(outcome => outcome.balance() is not none) == times
+}
+
+test "more runs seldom name a favorite that isn't there" {
+  set_time_limit(120s)
+  (viewer, times) =
+    each((Viewer {}, [0, 0]), (sluggish, [0, 0]), (Viewer { hold_ms: 8000.0 }, [9, 2]))
+  expect [3, 5].map(count => times_told(viewer, 0, "You favor", run_count: count)) == times
 }
