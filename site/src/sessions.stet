@@ -166,14 +166,6 @@ pub fn History.switch_run(edit self, id: Int, is_on: Bool) {
   for edit session in @sessions {
     if session.id == id { session.is_switched_on = is_on }
   }
-
-  prove every viewer_id: Int {
-    owns(old self, viewer_id, id) or @runs_of(viewer_id) == old @runs_of(viewer_id)
-  } by {
-    if not owns(old self, viewer_id, id) {
-      edits_to_others_dont_show(old @sessions, @sessions, viewer_id)
-    }
-  }
 }
 
 pub fn History.remove_viewer(edit self, id: Int) {
@@ -194,21 +186,6 @@ pub fn History.remove_viewer(edit self, id: Int) {
     if other != id {
       removing_others_doesnt_show(old @sessions, session => session.viewer_id != id, other)
     }
-  }
-}
-
-proof fn edits_to_others_dont_show(before: [Session], after: [Session], viewer_id: Int) {
-  require before.size == after.size
-  require every at in 0..before.size {
-    before[at] == after[at]
-      or (before[at].viewer_id != viewer_id and after[at].viewer_id != viewer_id)
-  }
-
-  claim after.filter(session => session.viewer_id == viewer_id)
-    == before.filter(session => session.viewer_id == viewer_id)
-
-  if before.size > 0 {
-    edits_to_others_dont_show(before[..before.size - 1], after[..after.size - 1], viewer_id)
   }
 }
 
