@@ -4,10 +4,10 @@ A wire solid has an amber face and a blue one, and you can see either in front w
 
 1. **Choose one of six solids.** On the first screen, holding a key shows what its reading looks like.
 2. **Follow what you see for 80 seconds.** Hold ← or F while amber seems nearer, and → or J for blue, or hold the buttons on the screen. Escape pauses.
-3. **Read your results:** your balance point, a timeline of your flips, and where each millisecond went.
+3. **Read your results:** your balance point, a timeline of your flips, and where each millisecond went. Measure again, and your runs add up.
 4. **Visit the gallery,** where the solids are drawn with your balance. Spin them, or open one and slide its hint.
 
-Finished runs are kept in your browser, and nothing is sent anywhere. A browser that's killed may lose a run that finished in its last minute.
+Viewers and their finished runs are kept in your browser, and nothing is sent anywhere. A browser that's killed may lose a run that finished in its last minute. A tab that still has the page from before there were viewers should be reloaded, since a save from it gives every run to "Me".
 
 The page is written in Stet, whose pages are experimental, and has been tried only in Chromium.
 
@@ -31,6 +31,7 @@ The page is written in Stet, whose pages are experimental, and has been tried on
 - All their trials are judged together, by the rules for one run. A run with no balance of its own counts too, so combining can find a balance or lose one. A run's own report, and the hints during a run, go by that run alone.
 - If the open run's solid has two or more counted runs, the results also show them together, with the spread of their own balances and how many found none.
 - In the gallery, a solid gets its combined balance. One that has counted runs but no combined balance gets no hint. One with no counted runs borrows, and is labeled a guess. It borrows from the solid with the newest counted run, among those with a combined balance.
+- With 200 saved runs, switching a run or a viewer takes under half a second. `test/many_runs.mjs` times that in Chromium, on a computer and not a phone.
 
 ## How it measures
 
@@ -88,12 +89,17 @@ These figures cover one simple model, whose viewers never hesitate or tire, keep
 
 **There's a balance point only if you've favored each reading at some setting, and never if the hints barely swayed you.** You favored a reading if, over all the trials at one setting, you held it for longer than the other, and for at least a second. That's *upheld* if the reading is still ahead once the settings that are further toward it are counted in. For a combined balance, all of this is over the counted runs together.
 
-- Proved, in `verdict.stet` and `sessions.stet`: there's a balance point exactly when amber was upheld at one setting and blue at one further toward blue, and the fitted curve isn't nearly flat. It lies within such a pair. Adding a run to the history keeps its answers, and adding or removing one keeps the others.
-- Proved, in `tuning.stet`: a solid that you've tried gets the latest balance found on it, and an untried one gets the latest found on any, credited to that solid. If there's no such balance, it gets no hint.
+- Proved, in `verdict.stet`, `sessions.stet` and `combining.stet`, of one run and of several together: there's a balance point exactly when amber was upheld at one setting and blue at one further toward blue, and the fitted curve isn't nearly flat. It lies within such a pair. Adding a run to the history keeps its answers, and adding or removing one keeps the others.
+- Proved, in `tuning.stet`: a solid that has counted runs gets their combined balance. One that has none gets that of the solid with the newest counted run, among those with a balance, credited to that solid. If there's no such balance, it gets no hint.
 - Only tested: fitting the curve, which decides how flat it is and where in that range the balance falls. So are the choice of hints after the first, and saving and deleting runs in the browser.
 - Checked when saved runs are read: each has ten trials of exactly 8,000 ms. One that doesn't, or is otherwise damaged, is left out without a notice, and the rest are shown. At the next save, the browser's storage keeps a copy of the damaged text.
 
 **Your balance on a solid depends on your counted runs on it alone.** Nothing done to another viewer or their runs changes yours.
+
+- Proved, in `sessions.stet`: your runs are all of yours and nobody else's. Adding, deleting or switching another viewer's run, or removing that viewer, leaves yours as they were. A new run goes to the viewer it's saved for, or to nobody if they've been removed.
+- Proved, in `combining.stet` and `tuning.stet`: a solid's counted runs are the last five on it that are switched on. If it has any, no other run affects its hint.
+- Proved, in `roster.stet`: someone is always chosen, and a new viewer never gets an earlier one's id. A typed name is accepted exactly when it meets the rules above. The last viewer stays, and the oldest one left takes over from a chosen one who's removed.
+- Only tested: that the screens are given the chosen viewer's runs in the order they were saved, that a run is saved for the viewer whose screen it was, and that all of this is read back after a reload or in another tab. So is the repair of damaged viewers, in which one whose name is lost keeps their runs under a name such as "Viewer 2".
 
 What the screens show is only tested, by reading back their words, figures, charts and pixels. The proofs are about calls that return, and don't show that nothing panics.
 
@@ -103,10 +109,14 @@ What the screens show is only tested, by reading back their words, figures, char
 - A fresh press of either key ends a pause, even if the other is still down. Letting go never does.
 - A key that's pressed with Ctrl, Alt or Command isn't an answer.
 - A run that you leave partway isn't kept, so a link, Back or a reload asks first. If you stay, the run is paused from the moment that you tried to leave, with no key or finger counted as held. A phone's browser may reload without asking.
+- The *latest* runs are the last to be saved, whatever the device's date said.
+- In a name, an emoji or an accented letter is one character, however it was typed.
+- Choosing a viewer doesn't change the address. So if it names one of your runs and you choose someone else, it says whose run that is, and "Results" opens their latest. A run that ends after another tab chose someone else says the same.
+- The combined section also shows for a run that's switched off or too old, and says that this run isn't among them.
 - A flip is a change from one reading to the other, with or without undecided time between them.
 - The results name a favorite only if the balance is over five points from 0, and the curve gives that reading at least 60% of the time with no hint.
 - When one reading stayed your favorite, the advice ends by saying which key is which, in case you swapped them.
 
 ## Stet's parts
 
-The page uses the starter's look, icons, the dialog and extra/data_table. It leaves out widgets/tabs, whose arrow keys would clash with the answer keys, and widgets/shortcuts, which hears a press but not how long a key is held. "Leave this run?" is the browser's pop-up and not the dialog, since a reload can only be asked about in that way, and since the answer keys can't restart the clock behind it.
+The page uses the starter's look, icons, the dialog and extra/data_table. It leaves out widgets/tabs, whose arrow keys would clash with the answer keys, and widgets/shortcuts, which hears a press but not how long a key is held. The viewers are in a dialog and not widgets/menus, since each has three buttons, and a dialog keeps F, J and the arrows from answering while a name is typed. "Leave this run?" is the browser's pop-up and not the dialog, since a reload can only be asked about in that way, and since the answer keys can't restart the clock behind it.
