@@ -39,8 +39,9 @@ const profile = mkdtempSync(join(tmpdir(), "runs-"));
 const chromium = spawn(
   process.env.CHROME_PATH ?? "chromium",
   ["--headless", "--no-sandbox", "--remote-debugging-pipe", "--window-size=1280,900", `--user-data-dir=${profile}`],
-  { stdio: ["ignore", "ignore", "ignore", "pipe", "pipe"], timeout: 120_000 },
+  { stdio: ["ignore", "ignore", "pipe", "pipe", "pipe"], timeout: 120_000 },
 );
+chromium.stderr.resume();
 
 // Chromium's messages are JSON, each ended by a zero byte. A reply has an id, and an event a method.
 let unread = "", lastId = 0, sessionId;
@@ -105,7 +106,8 @@ try {
     if (Math.min(...times) >= limitMs) process.exitCode = 1;
   }
 } finally {
+  // Its helpers write to the profile too. They share its stderr, which closes once they've all ended.
   chromium.kill();
-  await once(chromium, "exit");
-  rmSync(profile, { recursive: true, force: true, maxRetries: 10 });
+  await once(chromium, "close");
+  rmSync(profile, { recursive: true, force: true });
 }
