@@ -5,7 +5,7 @@ A wire solid has an amber face and a blue one, and you can see either in front w
 1. **Choose one of six solids.** On the first screen, holding a key shows what its reading looks like.
 2. **Follow what you see for 80 seconds.** Hold ← or F while amber seems nearer, and → or J for blue, or hold the buttons on the screen. Escape pauses.
 3. **Read your results:** your balance point, a timeline of your flips, and where each millisecond went. Measure again, and your runs add up.
-4. **Visit the gallery,** where the solids are drawn with your balance. Spin them, or open one and slide its hint.
+4. **Visit the gallery,** where the solids are drawn with your balance. Spin them, or open one to slide its hint and see which wires pass behind.
 
 Viewers and their finished runs are kept in your browser, and nothing is sent anywhere. A browser that's killed may lose a run that finished in its last minute. A tab that still has the page from before there were viewers should be reloaded, since a save from it gives every run to "Me".
 
@@ -32,6 +32,16 @@ The page is written in Stet, whose pages are experimental, and has been tried on
 - If the open run's solid has two or more counted runs, the results also show them together, with the spread of their own balances and how many found none.
 - In the gallery, a solid gets its combined balance. One that has counted runs but no combined balance gets no hint. One with no counted runs borrows, and is labeled a guess. It borrows from the solid with the newest counted run, among those with a combined balance.
 - With 200 saved runs, switching a run or a viewer takes under half a second. `test/many_runs.mjs` times that in Chromium, on a computer and not a phone.
+
+## Gaps at crossings
+
+A solid's close-up has a switch, "Gaps at crossings", which breaks the wire that goes behind, as a drawing of a knot does.
+
+- Wherever two wires cross, the farther one has a gap, and the nearer runs through in its own color. Which is nearer goes by the reading that the slider is toward. Wires that meet at a corner aren't crossing.
+- **With the slider at 0 there are no gaps,** even with the switch on. It's toward neither reading there, and both must give the same drawing.
+- A gap leaves the nearer wire's thickness clear on each side of it, at 1% as at 100%, so it's longer where two wires cross at a shallow angle. Whatever lies behind shows through.
+- The gaps follow the slider and the spin.
+- The switch is off each time that a close-up opens, and Reset leaves it alone. No solid outside the close-up ever has a gap.
 
 ## How it measures
 
