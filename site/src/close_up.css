@@ -4,8 +4,9 @@ header { display: flex; align-items: center; justify-content: space-between; }
 h2 { font-size: clamp(1.1rem, 4vw, 1.6rem); }
 .stage { justify-self: center; width: min(100%, max(12rem, 100svh - 20rem)); }
 .slider { display: flex; align-items: center; gap: 0.75rem; }
+label { justify-self: center; }
 
-input {
+.slider input {
   flex: 1;
   min-width: 0;
   height: 2rem;

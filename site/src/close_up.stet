@@ -8,6 +8,7 @@ import ./wording { hint_text, perspective }
 
 pub view CloseUp(solid: Solid, first_hint: Hint, spin: F64, on.close) {
   var hint: Hint = first_hint
+  var has_gaps = false
 
   <dialog.Dialog class="close-up" aria-label={solid.title} on.close={on.close()}>
     <div class="body">
@@ -18,7 +19,13 @@ pub view CloseUp(solid: Solid, first_hint: Hint, spin: F64, on.close) {
         </button>
       </header>
       <div class="stage">
-        <Picture solid={solid} hint={@hint} spin={spin} aria-label="The {solid.name}, close up"/>
+        <Picture
+          solid={solid}
+          hint={@hint}
+          spin={spin}
+          has_gaps={@has_gaps}
+          aria-label="The {solid.name}, close up"
+        />
       </div>
       <div class="slider">
         <b class="amber">"Amber"</b>
@@ -36,6 +43,9 @@ pub view CloseUp(solid: Solid, first_hint: Hint, spin: F64, on.close) {
           "Reset"
         </button>
       </div>
+      <label>
+        <input type="checkbox" role="switch" checked={edit @has_gaps}/>"Gaps at crossings"
+      </label>
       <p class="muted">{perspective(solid, @hint)}</p>
     </div>
   </dialog.Dialog>

@@ -1,6 +1,7 @@
 // Paints dots on a canvas. It's given no depths, so it can't add a hint of its own.
 import browser
 import math { pi }
+import ./crossings { Gap }
 import ./drawing { Dot, brightest, radius }
 import ./mesh { Mesh }
 import ./reading { Reading }
@@ -32,7 +33,7 @@ pub fn clear(pen: CanvasRenderingContext2D) {
   pen.set_transform(scale, 0, 0, scale, side / 2.0, side / 2.0)
 }
 
-pub fn wires(pen: CanvasRenderingContext2D, shape: Mesh, dots: [Dot]) {
+pub fn wires(pen: CanvasRenderingContext2D, shape: Mesh, dots: [Dot], gaps: [Gap]) {
   pen.save()
 
   // A wire that covered another would be seen as nearer. This way, where two cross, they blend the
@@ -45,8 +46,26 @@ pub fn wires(pen: CanvasRenderingContext2D, shape: Mesh, dots: [Dot]) {
     pen.fill()
   }
 
-  for edge in shape.edges { wire(pen, dots[edge.from], dots[edge.to], edge.mark) }
+  for edge in shape.edges {
+    pen.save()
+    for gap in gaps {
+      if gap.far == edge { keep_clear_of(pen, dots[gap.near.from], dots[gap.near.to]) }
+    }
+
+    wire(pen, dots[edge.from], dots[edge.to], edge.mark)
+    pen.restore()
+  }
+
   pen.restore()
+}
+
+// Until the pen is restored, it stays off this wire, and a wire's thickness away on each side.
+// Nothing is erased, so whatever is there already still shows.
+fn keep_clear_of(pen: CanvasRenderingContext2D, from: Dot, to: Dot) {
+  pen.begin_path()
+  trace_wire(pen, from, to, 3.0 * wire_radius(pen.canvas.width))
+  pen.rect(-half_view, -half_view, 2.0 * half_view, 2.0 * half_view)
+  pen.clip(:evenodd)
 }
 
 fn outline(pen: CanvasRenderingContext2D, dots: [Dot]) {
@@ -62,12 +81,15 @@ fn wire(pen: CanvasRenderingContext2D, from: Dot, to: Dot, mark: Reading?) {
   shading.add_color_stop(1, color(mark, lightness_of(to)))
   pen.fill_style = shading
 
-  thickness = wire_radius(pen.canvas.width)
-  across = F64(to.y - from.y).atan2(F64(to.x - from.x)) + pi / 2.0
   pen.begin_path()
+  trace_wire(pen, from, to, wire_radius(pen.canvas.width))
+  pen.fill()
+}
+
+fn trace_wire(pen: CanvasRenderingContext2D, from: Dot, to: Dot, thickness: F64) {
+  across = F64(to.y - from.y).atan2(F64(to.x - from.x)) + pi / 2.0
   pen.arc(from.x, from.y, thickness * F64(from.size), across, across + pi)
   pen.arc(to.x, to.y, thickness * F64(to.size), across - pi, across)
-  pen.fill()
 }
 
 fn lightness_of(dot: Dot) -> F64 { 0.7 + 0.3 * F64(dot.light) / F64(brightest) }

@@ -1,4 +1,5 @@
 import browser
+import ./crossings { gaps_in }
 import ./drawing { draw_with_hint }
 import ./facets
 import ./paint
@@ -6,24 +7,28 @@ import ./reading { Hint, Reading }
 import ./solids { Solid }
 
 // A solid on a square canvas, which is painted again whenever one of these changes. With
-// `opaque`, its faces are filled in as that reading has them.
+// `opaque`, its faces are filled in as that reading has them. With `has_gaps`, the farther wire is
+// broken wherever two cross.
 pub view Picture(
   solid: Solid,
   hint: Hint = 0,
   spin: F64 = 0.0,
   opaque: Reading? = none,
+  has_gaps: Bool = false,
   pixels: Int = 1100,
   ...canvas,
 ) {
   var pen: CanvasRenderingContext2D? = none
 
   task repaint {
-    restart on @pen is none, solid, hint, spin, opaque
+    restart on @pen is none, solid, hint, spin, opaque, has_gaps
 
     context = @pen else return
     corners = solid.corners(spin: spin)
+    dots = draw_with_hint(corners, hint)
+    gaps = if has_gaps { gaps_in(solid.mesh().edges, dots) } else { [] }
     paint.clear(context)
-    paint.wires(context, solid.mesh(), draw_with_hint(corners, hint))
+    paint.wires(context, solid.mesh(), dots, gaps)
     if opaque is some(reading) {
       paint.cover(context, facets.visible(solid.mesh(), corners, reading, hint.abs()))
     }
