@@ -21,3 +21,11 @@ p { min-height: 2lh; font-size: 0.9rem; text-align: center; text-wrap: balance; 
 @media (max-width: 30rem) {
   p { min-height: 3lh; }
 }
+
+/* A sideways phone has no height to spare, so the switch goes beside the solid. */
+@media (max-height: 32rem) and (orientation: landscape) {
+  .body { grid-template-columns: minmax(0, 1fr) 12rem minmax(0, 1fr); }
+  header, .slider, p { grid-column: 1 / -1; }
+  .stage { grid-area: 2 / 2; }
+  label { grid-area: 2 / 3; place-self: end; }
+}

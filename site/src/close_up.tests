@@ -1,4 +1,4 @@
-import test_tabs { BrowserTab, TestColor, css, role, wait }
+import test_tabs { BrowserTab, TestColor, css, open_blank_tab, role, wait }
 import ./crossings { Gap, gaps_in }
 import ./drawing { draw_with_hint }
 import ./mesh { Edge, Vector }
@@ -304,4 +304,21 @@ test "the gaps stay in the close-up, and are off when it next opens" {
   hold(tab, "left", 10s)
   expect tab.has_text(css(".count"), "Trial 2 of 10")
   expect Canvas(tab, css(".stage canvas"), :cube).is_whole_at_crossings(answered(_ => 8000)[1].hint)
+}
+
+test "on a phone, the switch shows without scrolling, and takes no room from the solid" {
+  (width, height, side) = each((390, 800, 316.0), (844, 390, 192.0))
+  tab = open_blank_tab()
+  tab.add_touch_screen()
+  tab.resize(width, height)
+  tab.visit("/gallery")
+  canvas = look_closer(tab, :dodecahedron)
+  tab.type("Hint", "-100")
+  expect canvas.side >= side and not tab.overflows_horizontally(role(:dialog))
+
+  (frame, label) = (tab.bounding_box(role(:dialog)), tab.bounding_box(css("dialog label")))
+  expect not label.overlaps(tab.bounding_box(canvas.target))
+  for box in tab.bounding_boxes(css("dialog :is(header, canvas, .slider, label)")) {
+    expect 0.0 <= frame.y <= box.y and box.y + box.height <= frame.y + frame.height <= F64(height)
+  }
 }
