@@ -15,6 +15,11 @@ label { justify-self: center; }
   background: linear-gradient(90deg, var(--amber), var(--rule), var(--blue)) center / 100% 4px no-repeat;
 }
 
+/* The look's own track would be drawn over that one. */
+.slider input::-webkit-slider-thumb { border-image: none; }
+.slider input::-moz-range-track { background: none; }
+.slider input::-moz-range-progress { background: none; }
+
 /* The dialog mustn't change its size under a slider that's being dragged. */
 p { min-height: 2lh; font-size: 0.9rem; text-align: center; text-wrap: balance; }
 
