@@ -25,5 +25,10 @@ a[aria-current] { border-color: var(--border); }
 @media (max-width: 36rem) {
   li { flex-wrap: wrap; gap: 0; padding-bottom: 0.75rem; }
   a { flex-basis: 100%; }
-  .counting { display: flex; flex: 1; flex-wrap: wrap; align-items: center; gap: 0 0.75rem; padding-inline: 1rem 0; }
+  .counting { display: flex; flex: 1; flex-wrap: wrap; align-items: baseline; gap: 0 0.75rem; padding-inline: 1rem 0; }
+  .counting small { margin-top: 0; }
+
+  /* Otherwise the label's baseline is its switch's, and not that of its words. */
+  label { align-items: baseline; }
+  input { align-self: center; }
 }

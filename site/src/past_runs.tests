@@ -124,3 +124,13 @@ test "the oldest of 200 runs can be scrolled to and switched off" {
   tab.click(switch_of(1))
   expect tab.texts(oldest) == ["Count this run"] and not tab.is_checked(switch_of(1))
 }
+
+test "on an upright phone, “Too old to count” is level with the words beside it" {
+  tab = open_after(List.filled(6, (Solid.cube, balanced_at(20))), "/results")
+  tab.resize(390, 800)
+  tab.scroll_by(css("html"), 0.0, 20_000.0)
+  wait(100ms)
+  label = tab.bounding_box(css("li:has(#run-1) .counting label"))
+  note = tab.bounding_box(css("li:has(#run-1) .counting small"))
+  expect (note.y + note.height / 2.0).is_near(label.y + label.height / 2.0, 1.0)
+}
