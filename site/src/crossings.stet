@@ -136,6 +136,7 @@ pub proof fn no_crossing_is_missed(far: Wire, on_far: Mix, near: Wire, on_near: 
   require meet(far, on_far, near, on_near) and not are_parallel(far, near)
   claim is_behind(far, near) == (light(far, on_far) < light(near, on_near))
 
+  // On each wire, `crossing` gives that same point.
   found_where_they_meet(far, on_far, near, on_near)
   found_where_they_meet(near, on_near, far, on_far)
   meet_if_straddling(far, near)
@@ -160,8 +161,6 @@ proof fn straddling_if_they_meet(wire: Wire, at: Mix, other: Wire, on_other: Mix
   spec from = area(other, wire.from)
   spec to = area(other, wire.to)
   prove (at.from * from + at.to * to) * (on_other.from + on_other.to) == 0
-  prove at.from * from + at.to * to == 0
-  prove from != to
 }
 
 proof fn found_where_they_meet(wire: Wire, at: Mix, other: Wire, on_other: Mix) {
@@ -213,7 +212,6 @@ pub proof fn gaps_tell_the_truth(edges: [Edge], corners: [Corner], hint: Hint, g
   prove far.from.size > 0 and far.to.size > 0 and near.from.size > 0 and near.to.size > 0
   light_is_between_ends(far, crossing(far, near))
   light_is_between_ends(near, crossing(near, far))
-  prove min(far.from.light, far.to.light) < max(near.from.light, near.to.light)
   light_follows_nearness(corners, hint, gap.far.from, gap.near.from)
   light_follows_nearness(corners, hint, gap.far.from, gap.near.to)
   light_follows_nearness(corners, hint, gap.far.to, gap.near.from)
