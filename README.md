@@ -87,7 +87,12 @@ These figures cover one simple model, whose viewers never hesitate or tire, keep
 **With no hint, both readings give exactly the same drawing.** The two readings are a solid and its mirror image in depth.
 
 - Proved, in `drawing.stet`: with no hint, both put every corner in the same place, with the same size and brightness. With any hint, the corner that's nearer in the hinted reading is brighter and no smaller.
-- Only tested: how much perspective a hint adds, building and turning the solids, and painting them, including that no wire covers another where they cross, and that with no hint the cube's two faces are equally large and light.
+- Only tested: how much perspective a hint adds, building and turning the solids, and painting them, including that, without gaps, no wire covers another where they cross, and that with no hint the cube's two faces are equally large and light.
+
+**A gap is only ever in the farther of two wires, where they cross.**
+
+- Proved, in `crossings.stet`: a wire gets a gap exactly where another crosses it on the screen and is nearer at that point, as worked out from their corners' light and size and rounded to a whole number. With no hint there are no gaps. No crossing breaks both wires, wires that share a corner never break each other, and a wire that's wholly in front of another in the hinted reading is never broken by it.
+- Only tested: that this agrees with real lines of sight, by a model that works in three dimensions. So is painting the gaps, which covers their width, what shows through them, and that they appear only in a close-up whose switch is on.
 
 **Every millisecond of a trial counts toward one reading or toward undecided.**
 
@@ -123,6 +128,7 @@ What the screens show is only tested, by reading back their words, figures, char
 - In a name, an emoji or an accented letter is one character, however it was typed.
 - Choosing a viewer doesn't change the address. So if it names one of your runs and you choose someone else, it says whose run that is, and "Results" opens their latest. A run that ends after another tab chose someone else says the same.
 - The combined section also shows for a run that's switched off or too old, and says that this run isn't among them.
+- Two wires cross if their center lines do. Those that only overlap, as when a spinning face is seen edge on, get no gap, and blend as they do with the switch off.
 - A flip is a change from one reading to the other, with or without undecided time between them.
 - The results name a favorite only if the balance is over five points from 0, and the curve gives that reading at least 60% of the time with no hint.
 - When one reading stayed your favorite, the advice ends by saying which key is which, in case you swapped them.
