@@ -49,7 +49,7 @@ A *hint* is perspective and shading that support one reading. At 100%, the eye i
 
 A run is ten trials of eight seconds. The first has no hint. Hints then grow against your favorite until it gives way, and close in from both sides. The balance point is where an S-shaped curve, fitted to your answers, makes both readings equally common.
 
-A nearly flat curve gives no balance point, and the results say "The hints barely swayed you." That's a curve that takes 70 points of hint or more to go from even to 73%. The run is kept, with its timeline, dots and table, but it names no favorite. Runs that were saved earlier are judged in the same way. During a run, the hints close in on the curve's center however flat it is.
+A nearly flat curve gives no balance point, and the results say "The hints barely swayed you." That's when your answers take about 59 points of hint or more to go from even to 73%. The fit rounds anything from there to 70 up to 70, which is the limit in the code. The run is kept, with its timeline, dots and table, but it names no favorite. Runs that were saved earlier are judged in the same way. During a run, the hints close in on the curve's center however flat it is.
 
 A balance point is an estimate, and hasn't been checked on people. Nothing corrects for your reaction time, or for the half second in which each trial glides to its hint.
 
@@ -84,39 +84,45 @@ These figures cover one simple model, whose viewers never hesitate or tire, keep
 
 ## The rules that it keeps
 
+The proofs cover what the page works out. What the screens then show is only tested, by reading back their words, figures, charts and pixels. No proof rules out a crash.
+
 **With no hint, both readings give exactly the same drawing.** The two readings are a solid and its mirror image in depth.
 
-- Proved, in `drawing.stet`: with no hint, both put every corner in the same place, with the same size and brightness. With any hint, the corner that's nearer in the hinted reading is brighter and no smaller.
-- Only tested: how much perspective a hint adds, building and turning the solids, and painting them, including that, without gaps, no wire covers another where they cross, and that with no hint the cube's two faces are equally large and light.
+- Proved, in `drawing.stet`: with no hint, both put every corner in the same place, with the same size and brightness. With a hint, however weak, the nearer of two corners in the hinted reading is brighter and no smaller.
+- Only tested: how much perspective a hint adds, building and turning the solids, and that painting them adds no hint of its own. For example, without gaps no wire covers another, and with no hint the cube's two faces are equally large and light.
 
 **A gap is only ever in the farther of two wires, where they cross.**
 
-- Proved, in `crossings.stet`: a wire gets a gap exactly where another crosses it on the screen and is nearer at that point, as worked out from their corners' light and size and rounded to a whole number. With no hint there are no gaps. No crossing breaks both wires, wires that share a corner never break each other, and a wire that's wholly in front of another in the hinted reading is never broken by it.
-- Only tested: that this agrees with real lines of sight, by a model that works in three dimensions. So is painting the gaps, which covers their width, what shows through them, and that they appear only in a close-up whose switch is on.
+- Proved, in `crossings.stet`: a wire is picked for a gap exactly when another crosses it and is nearer there. The page tells which is nearer by the hint's shading, so with no hint there are no gaps. No crossing breaks both wires, and wires that share a corner never break each other. A wire that's wholly in front of another is never broken by it.
+- Only tested: that going by the shading agrees with real lines of sight. So is painting each gap: its place and width, what shows through it, and that it appears only in a close-up whose switch is on.
 
 **Every millisecond of a trial counts toward one reading or toward undecided.**
 
-- Proved, in `reading.stet`: the answer is a reading exactly when only that reading's keys are held. Both or neither is undecided.
-- Proved, in `stopwatch.stet`: while the clock runs, all the time up to a tick, a change of answer or a pause goes to the answer that was held until then, until the run is full. A pause counts toward nothing. Nor does a gap of over three seconds, which stops the clock. Only `start` ends a pause, and a tick or a change of answer never does.
-- Proved, in `run.stet`: each millisecond is recorded in order, in the trial during which it passed. Recording never changes a trial's hint or its earlier answers. The first trial has no hint, and after any trial's first half second, the hint to draw is the one that's recorded. A run is over at exactly 80,000 ms.
-- Proved, in `trial.stet`: each of the three totals is the number of milliseconds recorded for that answer, and together they come to 8,000 for each trial. Every flip is found at its time, and nothing else is called one.
-- Only tested: that the page makes those calls at the right moments. That's following the keys and fingers, calling `start` for a fresh press and never for a release, and pausing for Escape, the button, Command, the browser's right-click menu, a question about leaving, a sleep, a hidden tab or a window that loses the focus.
+- Proved, in `reading.stet`: your answer is a reading exactly when only that reading's keys are held. Both or neither is undecided.
+- Proved, in `stopwatch.stet`: while the clock runs, all the time goes to the answer that you were holding. A pause counts toward nothing. Nor does a stall of over three seconds, as when a laptop sleeps. A stopped clock stays stopped until the page starts it.
+- Proved, in `run.stet`: each millisecond is recorded in order, in the trial during which it passed, and a trial's hint and earlier answers never change. The first trial has no hint. After a trial's first half second, the hint to draw is the one that's recorded. A run is over at exactly 80,000 ms.
+- Proved, in `trial.stet`: the amber, blue and undecided totals are the milliseconds recorded for each, and come to 8,000 for each trial. Every flip is found at its time, and nothing else is called one.
+- Only tested: that the page follows your keys and fingers, and starts the clock for a fresh press and never for a release. So is pausing for Escape, the button, Command, the browser's right-click menu, a question about leaving, a sleep, a hidden tab or a window that loses the focus.
 
-**There's a balance point only if you've favored each reading at some setting, and never if the hints barely swayed you.** You favored a reading if, over all the trials at one setting, you held it for longer than the other, and for at least a second. That's *upheld* if the reading is still ahead once the settings that are further toward it are counted in. For a combined balance, all of this is over the counted runs together.
+**There's a balance point only if you've favored each reading at some setting, and never if the curve fitted to your answers is nearly flat.** You favored a reading if, over all the trials at one setting, you held it for longer than the other, and for at least a second. That's *upheld* if the reading is still ahead once the settings that are further toward it are counted in. For a combined balance, all of this is over the counted runs together.
 
-- Proved, in `verdict.stet`, `sessions.stet` and `combining.stet`, of one run and of several together: there's a balance point exactly when amber was upheld at one setting and blue at one further toward blue, and the fitted curve isn't nearly flat. It lies within such a pair. Adding a run to the history keeps its answers, and adding or removing one keeps the others.
-- Proved, in `tuning.stet`: a solid that has counted runs gets their combined balance. One that has none gets that of the solid with the newest counted run, among those with a balance, credited to that solid. If there's no such balance, it gets no hint.
-- Only tested: fitting the curve, which decides how flat it is and where in that range the balance falls. So are the choice of hints after the first, and saving and deleting runs in the browser.
-- Checked when saved runs are read: each has ten trials of exactly 8,000 ms. One that doesn't, or is otherwise damaged, is left out without a notice, and the rest are shown. At the next save, the browser's storage keeps a copy of the damaged text.
+- Proved, in `verdict.stet`, `sessions.stet` and `combining.stet`: there's a balance point exactly when amber was upheld at one setting and blue at one further toward blue, and the curve isn't nearly flat. It lies between two such settings, or on one of them.
+- Only tested: fitting the curve, which decides how flat it is and where in that range the balance falls. So is the choice of hints after the first.
+- Not promised: that the hints really swayed you. Chance alone can give a balance point, and usually does if you flip slowly. "How it measures" has the figures.
 
 **Your balance on a solid depends on your counted runs on it alone.** Nothing done to another viewer or their runs changes yours.
 
-- Proved, in `sessions.stet`: your runs are all of yours and nobody else's. Adding, deleting or switching another viewer's run, or removing that viewer, leaves yours as they were. A new run goes to the viewer it's saved for, or to nobody if they've been removed.
-- Proved, in `combining.stet` and `tuning.stet`: a solid's counted runs are the last five on it that are switched on. If it has any, no other run affects its hint.
-- Proved, in `roster.stet`: someone is always chosen, and a new viewer never gets an earlier one's id. A typed name is accepted exactly when it meets the rules above. The last viewer stays, and the oldest one left takes over from a chosen one who's removed.
-- Only tested: that the screens are given the chosen viewer's runs in the order they were saved, that a run is saved for the viewer whose screen it was, and that all of this is read back after a reload or in another tab. So is the repair of damaged viewers, in which one whose name is lost keeps their runs under a name such as "Viewer 2".
+- Proved, in `sessions.stet`: your runs are all those marked as yours, and no others. A new run keeps its answers, and goes to the viewer it's saved for, or to nobody if they've been removed. Adding, deleting or switching a run leaves every other run as it was, and removing another viewer leaves all of yours.
+- Proved, in `combining.stet` and `tuning.stet`: a solid's counted runs are the last five on it that are switched on. If it has any, its hint is their combined balance, and no other run affects it. If it has none, it borrows as "Combining runs" says. With no balance to use, it gets no hint.
+- Proved, in `roster.stet`: someone is always chosen, and a new viewer is never mistaken for an earlier one. A typed name is accepted exactly when it meets the rules under "Viewers". The last viewer stays, and the oldest one left takes over from a chosen one who's removed.
+- Only tested: that the screens are given the chosen viewer's runs in the order they were saved, and that a run is saved for the viewer whose screen it was.
 
-What the screens show is only tested, by reading back their words, figures, charts and pixels. The proofs are about calls that return, and don't show that nothing panics.
+**Runs and viewers outlast a reload, and are the same in every tab.** This is only tested, as is what happens if the browser's saved text is damaged.
+
+- Each saved run is checked as it's read, and must have ten trials of exactly 8,000 ms. One that doesn't, or is otherwise damaged, is left out without a notice, and the rest are shown. The exception is a run that names no viewer, which can go to "Me" (see REVIEWS.md).
+- A viewer whose name is lost keeps their runs, under a name such as "Viewer 2".
+- If the text as a whole can't be read, as when it's cut short, no runs or viewers are shown, also without a notice.
+- At the next save, the browser's storage keeps a copy of the damaged text, but the page can't restore from it.
 
 ## Where the brief was silent
 
