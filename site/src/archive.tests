@@ -1,8 +1,8 @@
 import json
-import test_tabs { css, open_blank_tab }
+import test_tabs { BrowserTab, css, open_blank_tab }
 import ./samples { always_amber, balanced_at }
 import ./sessions { Session }
-import ./viewer { hold }
+import ./viewer { hold, open, open_after }
 
 with test_tabs
 
@@ -49,4 +49,56 @@ test "whichever run is damaged, and however, just that one is left out" {
   tab.store(:local, "history", `{"last_id":3,"sessions":[` + runs.join(",") + `]}`)
   tab.visit("/results")
   expect tab.texts(css(".finding")) == findings
+}
+
+fn is_warned(tab: BrowserTab) -> Bool {
+  tab.screen().contains("Your changes couldn't be saved on this device.")
+}
+
+// This goes by links, since loading the page again would start its storage afresh.
+fn finish_a_run(tab: BrowserTab, solid: Solid) {
+  tab.set_frame_rate(2)
+  tab.click("Measure")
+  tab.click(solid.title)
+  tab.click("Measure me on the {solid.name}")
+  hold(tab, "left", 82s)
+}
+
+fn with_three_runs() -> BrowserTab {
+  open_after([10, 20, 30].map(hint => (Solid.cube, balanced_at(hint))), "/results")
+}
+
+test "each run that can't be saved is reported, even after the last notice was dismissed" {
+  set_time_limit(120s)
+  tab = with_three_runs()
+  tab.set_storage_full(true)
+  for _ in 0..2 {
+    finish_a_run(tab, :cube)
+    expect is_warned(tab)
+    tab.click("Dismiss")
+    expect not is_warned(tab)
+  }
+
+  expect tab.count(css(".finding")) == 5
+  tab.reload()
+  expect tab.texts(css(".finding")) == [30, 20, 10].map(hint => "Cube, {hint}% toward blue")
+}
+
+test "once another tab has made room, the next run is saved, and what it deleted stays deleted" {
+  set_time_limit(120s)
+  tab = with_three_runs()
+  tab.set_storage_full(true)
+  finish_a_run(tab, :star)
+  tab.click("Dismiss")
+  tab.set_storage_full(false)
+  other = open("/results")
+  for id in [1, 2] {
+    other.click("Delete run {id}")
+    other.click("Delete")
+  }
+
+  finish_a_run(tab, :tent)
+  expect not is_warned(tab)
+  tab.reload()
+  expect tab.texts(css(".finding")) == ["Tent, no balance point", "Cube, 30% toward blue"]
 }
