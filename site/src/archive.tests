@@ -3,6 +3,7 @@ import test_tabs { BrowserTab, css, open_blank_tab }
 import ./samples { always_amber, balanced_at }
 import ./sessions { Session }
 import ./viewer { hold, open, open_after }
+import ./viewer_picker
 
 with test_tabs
 
@@ -101,4 +102,54 @@ test "once another tab has made room, the next run is saved, and what it deleted
   expect not is_warned(tab)
   tab.reload()
   expect tab.texts(css(".finding")) == ["Tent, no balance point", "Cube, 30% toward blue"]
+}
+
+// Every change is saved in the same way, and these two are the quickest to make.
+type Step = add_viewer | remove_viewer | fill | make_room | reload
+type Steps = List<(Bool, Step)> where it.size <= 12
+
+fn saved_names(tab: BrowserTab) -> List<Text> {
+  history = read_history(tab.stored(:local, "history") else return ["Me"])
+  (history else panic("nothing was read")).roster.viewers.map(viewer => viewer.name)
+}
+
+test "in either of two tabs, a change is saved or reported, and undoes no other" (steps: Steps) {
+  set_time_limit(240s)
+  tabs = [open("/results"), open("/results")]
+  var is_full = false, expected: List<(Text, Bool)> = [("Me", true)]
+
+  // The hard cases follow a failed save, so each try begins with one.
+  for number, (is_second, step) in [(false, Step.fill), (false, :add_viewer)] + steps {
+    tab = tabs[if is_second { 1 } else { 0 }]
+    var name: Text = "Guest {number}"
+    match step {
+      :add_viewer => viewer_picker.add(tab, name)
+      :remove_viewer => {
+        viewer_picker.open_picker(tab)
+        name = tab.texts(css(".name"))[1..].last() else continue
+        viewer_picker.remove(tab, name)
+      }
+      :fill | :make_room => {
+        is_full = step == :fill
+        for each_tab in tabs { each_tab.set_storage_full(is_full) }
+        continue
+      }
+      :reload => {
+        tab.reload()
+        continue
+      }
+    }
+
+    // A change that was reported may be kept or dropped. Any other has to last.
+    expected.retain(((other, _)) => other != name)
+    if is_warned(tab) {
+      expect is_full
+      tab.click("Dismiss")
+    } else {
+      expected.push((name, step == :add_viewer))
+    }
+
+    names = saved_names(tab)
+    for (other, is_kept) in expected { expect names.has(other) == is_kept }
+  }
 }

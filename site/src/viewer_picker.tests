@@ -6,17 +6,17 @@ with test_tabs
 
 fn chosen(tab: BrowserTab) -> Text { tab.texts(css(".chosen")).join(", ") }
 
-fn open_picker(tab: BrowserTab) {
+pub fn open_picker(tab: BrowserTab) {
   if tab.count(css(".viewers")) == 0 { tab.click(css(".chosen")) }
 }
 
-fn add(tab: BrowserTab, name: Str) {
+pub fn add(tab: BrowserTab, name: Str) {
   open_picker(tab)
   tab.type("New viewer’s name", name)
   tab.click("Add viewer")
 }
 
-fn choose(tab: BrowserTab, name: Str) {
+pub fn choose(tab: BrowserTab, name: Str) {
   open_picker(tab)
   tab.click(css(".name", text: name))
 }
@@ -28,7 +28,7 @@ fn rename(tab: BrowserTab, from: Str, to: Str) {
   tab.press("enter")
 }
 
-fn remove(tab: BrowserTab, name: Str, answer: Str = "Remove") {
+pub fn remove(tab: BrowserTab, name: Str, answer: Str = "Remove") {
   open_picker(tab)
   tab.click("Remove {name}")
   tab.click(answer)
