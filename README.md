@@ -25,6 +25,12 @@ The page is written in Stet, whose pages are experimental, and has been tried on
 - A run belongs to whoever was chosen when its screen opened, and that screen names them. If they're removed meanwhile, the run isn't kept, and the page says so.
 - The results and the gallery go by the chosen viewer's runs alone. The address of another's run says only whose it is, and offers to choose them.
 
+## When a save fails
+
+- Whenever storage is full or blocked, each change that can't be saved brings up "Your changes couldn't be saved on this device." That stays until it's dismissed, or until a later change is saved.
+- The tab goes on showing what it couldn't save, and saves that with the next change if there's room. If there's room for the new change alone, that's saved and the rest is dropped.
+- What another tab saves always wins, and this tab then drops what it couldn't save. If that includes the viewer of a run that's under way, they count as removed.
+
 ## Combining runs
 
 - Each listed run has a "Count this run" switch, which starts on. A solid's *counted runs* are your latest five on it that are switched on. Older ones that are on are marked "Too old to count".
@@ -117,7 +123,7 @@ The proofs cover what the page works out. What the screens then show is only tes
 - Proved, in `roster.stet`: someone is always chosen, and a new viewer is never mistaken for an earlier one. A typed name is accepted exactly when it meets the rules under "Viewers". The last viewer stays, and the oldest one left takes over from a chosen one who's removed.
 - Only tested: that the screens are given the chosen viewer's runs in the order they were saved, and that a run is saved for the viewer whose screen it was.
 
-**Runs and viewers outlast a reload, and are the same in every tab.** This is only tested, as is what happens if the browser's saved text is damaged.
+**Runs and viewers outlast a reload and are the same in every tab, or the page says that they weren't saved.** This is only tested, as is what happens if the browser's saved text is damaged.
 
 - Each saved run is checked as it's read, and must have ten trials of exactly 8,000 ms. One that doesn't, or is otherwise damaged, is left out without a notice, and the rest are shown. The exception is a run that names no viewer, which can go to "Me" (see REVIEWS.md).
 - A viewer whose name is lost keeps their runs, under a name such as "Viewer 2".
@@ -141,4 +147,4 @@ The proofs cover what the page works out. What the screens then show is only tes
 
 ## Stet's parts
 
-The page uses the starter's look, icons, the dialog and extra/data_table. It leaves out widgets/tabs, whose arrow keys would clash with the answer keys, and widgets/shortcuts, which hears a press but not how long a key is held. The viewers are in a dialog and not widgets/menus, since each has three buttons, and a dialog keeps F, J and the arrows from answering while a name is typed. "Leave this run?" is the browser's pop-up and not the dialog, since a reload can only be asked about in that way, and since the answer keys can't restart the clock behind it.
+The page uses the starter's look, icons, the dialog and extra/data_table. It leaves out widgets/tabs, whose arrow keys would clash with the answer keys, and widgets/shortcuts, which hears a press but not how long a key is held. It leaves out widgets/toasts for a failed save, since a toast isn't an alert to a screen reader, and one with no action can't be taken back once a save succeeds. The viewers are in a dialog and not widgets/menus, since each has three buttons, and a dialog keeps F, J and the arrows from answering while a name is typed. "Leave this run?" is the browser's pop-up and not the dialog, since a reload can only be asked about in that way, and since the answer keys can't restart the clock behind it.

@@ -1,5 +1,5 @@
 import json
-import test_tabs { BrowserTab, css, open_blank_tab }
+import test_tabs { BrowserTab, css, open_blank_tab, wait }
 import ./samples { always_amber, balanced_at }
 import ./sessions { Session }
 import ./viewer { hold, open, open_after }
@@ -82,6 +82,7 @@ test "each run that can't be saved is reported, even after the last notice was d
 
   expect tab.count(css(".finding")) == 5
   tab.reload()
+  tab.click("Results")
   expect tab.texts(css(".finding")) == [30, 20, 10].map(hint => "Cube, {hint}% toward blue")
 }
 
@@ -152,4 +153,60 @@ test "in either of two tabs, a change is saved or reported, and undoes no other"
     names = saved_names(tab)
     for (other, is_kept) in expected { expect names.has(other) == is_kept }
   }
+}
+
+test "a tab that couldn't save shows what another saves, and its notice lasts until it can" {
+  (tab, other) = (with_three_runs(), open("/results"))
+  tab.set_storage_full(true)
+  viewer_picker.add(tab, "Jeff")
+  tab.set_storage_full(false)
+  other.click("Delete run 2")
+  other.click("Delete")
+  expect tab.texts(css(".finding")) == ["Cube, 30% toward blue", "Cube, 10% toward blue"]
+  wait(1m)
+  expect is_warned(tab)
+  viewer_picker.add(tab, "Ann")
+  expect not is_warned(tab) and saved_names(tab) == ["Me", "Ann"]
+}
+
+test "a viewer who couldn't be saved is saved with their next run, and so is any damaged text" {
+  set_time_limit(120s)
+  tab = open("/results")
+  tab.set_storage_full(true)
+  tab.store(:local, "history", "damaged")
+  viewer_picker.add(tab, "Jeff")
+  tab.set_storage_full(false)
+  finish_a_run(tab, :tent)
+  tab.reload()
+  expect tab.texts(css(".chosen, .finding")) == ["Jeff", "Tent, no balance point"]
+  expect tab.stored_keys(:local).any(key => tab.stored(:local, key) == "damaged")
+}
+
+test "the run of a viewer who couldn't be saved doesn't go to one whom another tab adds" {
+  set_time_limit(120s)
+  (tab, other) = (open("/"), open("/results"))
+  tab.set_storage_full(true)
+  viewer_picker.add(tab, "Jeff")
+  tab.click("Measure me on the cube")
+  tab.set_storage_full(false)
+  viewer_picker.add(other, "Ann")
+  hold(tab, "left", 82s)
+  expect tab.is_visible("This run wasn’t kept")
+  expect other.texts(css(".chosen, h1")) == ["Ann", "No results yet"]
+}
+
+test "deleting a run that couldn't be saved spares one that another tab saved unheard" {
+  set_time_limit(120s)
+  tab = open("/")
+  tab.set_storage_full(true)
+  finish_a_run(tab, :star)
+  tab.click("Dismiss")
+  tab.set_storage_full(false)
+  var history = History {}
+  _ = history.add(1, :cube, Clock.now(), balanced_at(20))
+  tab.store(:local, "history", json.encode(history), is_heard: false)
+  tab.click(css(".runs button"))
+  tab.click("Delete")
+  tab.reload()
+  expect tab.texts(css(".finding")) == ["Cube, 20% toward blue"]
 }

@@ -1,4 +1,8 @@
 .frame { max-width: 76rem; margin: auto; padding: 0 clamp(1rem, 4vw, 2.5rem); }
+
+/* The page can be scrolled clear of the notice. */
+.frame:has(:global(.unsaved)) { padding-bottom: 6rem; }
+
 header { display: flex; align-items: center; column-gap: 1rem; }
 a { color: var(--muted-foreground); text-decoration: none; }
 a:hover { color: var(--foreground); }

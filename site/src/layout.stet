@@ -1,6 +1,7 @@
 import icons { Icon }
 import router
 import widgets/dialog
+import ./unsaved_notice { UnsavedNotice }
 import ./viewer_picker { ViewerPicker }
 
 pub view Layout(children: view()) {
@@ -27,5 +28,6 @@ pub view Layout(children: view()) {
     </header>
     <main>children()</main>
     <dialog.ConfirmDialog/>
+    <UnsavedNotice/>
   </div>
 }

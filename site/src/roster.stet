@@ -74,6 +74,8 @@ pub fn Roster.add(edit self, typed: Str) {
   @chosen_id = @newest_id
 }
 
+pub fn Roster.skip_ids(edit self, count: Size) { @newest_id += count }
+
 // Another tab may have removed the viewer, and then these three change nothing.
 pub fn Roster.choose(edit self, id: Int) {
   claim @chosen_id == (if @has(id) { id } else { old @chosen_id })

@@ -128,6 +128,12 @@ pub fn History.add(
   @last_id
 }
 
+// Leaves this many ids unused, both for runs and for viewers.
+pub fn History.skip_ids(edit self, count: Size) {
+  @last_id += count
+  @roster.skip_ids(count)
+}
+
 spec fn owns(history: History, viewer_id: Int, run_id: Int) -> Bool {
   any session in history.sessions { session.id == run_id and session.viewer_id == viewer_id }
 }
