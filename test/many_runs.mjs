@@ -1,13 +1,7 @@
 #!/usr/bin/env node
 // With 200 saved runs, switching a run or a viewer has to take under half a second. A page test's
 // clock is simulated, so this times the built site in Chromium, from a click to the next paint.
-import assert from "node:assert/strict";
-import { spawn } from "node:child_process";
-import { once } from "node:events";
-import { mkdtempSync, readFileSync, rmSync } from "node:fs";
-import { createServer } from "node:http";
-import { tmpdir } from "node:os";
-import { join } from "node:path";
+import { withTab } from "./support/chromium.mjs";
 
 const limitMs = 500;
 
@@ -28,69 +22,13 @@ const history = JSON.stringify({
   roster: { viewers: [{ id: 1, name: "Me" }, { id: 2, name: "Jeff" }], chosen_id: 2, newest_id: 2 },
 });
 
-const server = createServer((request, response) => {
-  const isScript = request.url.endsWith(".js");
-  response.setHeader("Content-Type", isScript ? "text/javascript" : "text/html");
-  response.end(readFileSync(join(process.env.SITE, isScript ? request.url : "index.html")));
-}).listen(0, "127.0.0.1");
-await once(server, "listening");
-
-const profile = mkdtempSync(join(tmpdir(), "runs-"));
-const chromium = spawn(
-  process.env.CHROME_PATH ?? "chromium",
-  ["--headless", "--no-sandbox", "--remote-debugging-pipe", "--window-size=1280,900", `--user-data-dir=${profile}`],
-  { stdio: ["ignore", "ignore", "pipe", "pipe", "pipe"], timeout: 120_000 },
-);
-chromium.stderr.resume();
-
-// Chromium's messages are JSON, each ended by a zero byte. A reply has an id, and an event a method.
-let unread = "", lastId = 0, sessionId;
-chromium.stdio[4].setEncoding("utf8").on("data", text => {
-  const messages = (unread + text).split("\0");
-  unread = messages.pop();
-  for (const message of messages.map(JSON.parse)) chromium.emit(`heard ${message.id ?? message.method}`, message);
-});
-chromium.on("exit", () => server.close());
-
-async function send(method, params) {
-  chromium.stdio[3].write(JSON.stringify({ id: ++lastId, sessionId, method, params }) + "\0");
-  const [{ result, error }] = await once(chromium, `heard ${lastId}`);
-  assert.equal(error ?? result.exceptionDetails, undefined);
-  return result;
-}
-
-async function inPage(code, ...values) {
-  const expression = `(${code})(...${JSON.stringify(values)})`;
-  return (await send("Runtime.evaluate", { expression, awaitPromise: true })).result.value;
-}
-
-async function visit(address) {
-  const url = `http://127.0.0.1:${server.address().port}${address}`;
-  await Promise.all([once(chromium, "heard Page.loadEventFired"), send("Page.navigate", { url })]);
-}
-
-// Returns how many milliseconds it took for a click to show these words.
-const click = (target, words) => inPage(async (target, words) => {
-  const painted = () => new Promise(done => requestAnimationFrame(() => setTimeout(done)));
-  do await painted(); while (!document.querySelector(target));
-  const start = performance.now();
-  document.querySelector(target).click();
-  do await painted(); while (!document.body.textContent.includes(words));
-  return Math.round(performance.now() - start);
-}, target, words);
-
-async function chooseMe(address, words) {
-  await inPage(text => localStorage.setItem("history", text), history);
-  await visit(address);
-  await click(".chosen", "Add viewer");
-  return click(".name", words);
-}
-
-try {
-  const { targetId } = await send("Target.createTarget", { url: "about:blank" });
-  ({ sessionId } = await send("Target.attachToTarget", { targetId, flatten: true }));
-  await send("Page.enable");
-  await visit("/");
+await withTab(async ({ inPage, visit, click }) => {
+  async function chooseMe(address, words) {
+    await inPage(text => localStorage.setItem("history", text), history);
+    await visit(address);
+    await click(".chosen", "Add viewer");
+    return click(".name", words);
+  }
 
   const [gallery, results, switching] = [[], [], []];
   for (let round = 0; round < 5; round++) {
@@ -105,9 +43,4 @@ try {
     console.log(`${what}: ${times.join(", ")} ms`);
     if (Math.min(...times) >= limitMs) process.exitCode = 1;
   }
-} finally {
-  // Its helpers write to the profile too. They share its stderr, which closes once they've all ended.
-  chromium.kill();
-  await once(chromium, "close");
-  rmSync(profile, { recursive: true, force: true });
-}
+});
