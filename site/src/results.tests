@@ -1,5 +1,6 @@
 import test_tabs { BrowserTab, css, wait }
-import ./viewer { caption, hold, me_and_jeff, open, open_with, run_at, shows_cube_with }
+import ./samples { brief }
+import ./viewer { caption, hold, me_and_jeff, open, open_after, open_with, run_at, shows_cube_with }
 
 with test_tabs
 
@@ -67,6 +68,39 @@ test "a viewer whom the hints barely swayed gets a whole report, with no balance
   expect tab.count(css(".balance")) == 0 and tab.count(css(".plot polyline")) == 0
   expect not tab.screen().contains("your balance")
   expect tab.texts(css(".finding")) == ["Cube, no balance point"]
+}
+
+test "two seconds of answers give no balance point, but the run is kept and counts" {
+  set_time_limit(240s)
+  tab = open("/measure/cube")
+  hold(tab, "left", 1100ms)
+  wait(6900ms)
+  hold(tab, "right", 1100ms)
+  wait(73s)
+  expect tab.texts(css("h1")) == ["There were too few answers."]
+  expect tab.texts(css(".summary p")) == [
+    "There’s no balance point, because you answered for less than 30 seconds.",
+    "Keep answering, and measure again.",
+  ]
+  expect tab.texts(css(".summary a, .summary figcaption")) == ["Measure again", "Cube, no hint"]
+  expect tab.texts(css(".stats dd")) == ["1", "1.1 s", "1.1 s", "77.8 s"]
+  expect tab.count(css(".balance")) == 0 and tab.count(css(".plot polyline")) == 0
+  expect tab.texts(css(".hints text")).join(" ") == "0% 25% 8% 30% 28% 26% 24% 22% 20% 20%"
+  expect tab.texts(css("tbody tr"))[2] == "3 8% toward amber 0 0 8,000"
+  expect tab.texts(css(".finding")) == ["Cube, no balance point"]
+  expect caption(tab, :cube) == "No balance point found, so no hint"
+  expect tab.count(css(".caption", text: "Not measured, so no hint")) == 5
+
+  tab.visit("/measure/cube")
+  run_at(tab, 6000)
+  expect caption(tab, :cube) == "Balanced at 11% toward blue, from 2 runs"
+}
+
+test "a saved run needs 30 seconds of answers, to the millisecond" {
+  (short_by, headline) =
+    each((0, "You favor amber. A hint of 11% evens it out."), (1, "There were too few answers."))
+  tab = open_after([(:cube, brief(short_by: short_by))], "/results")
+  expect tab.texts(css("h1")) == [headline]
 }
 
 test "a run is still reported if the browser can't save it" {

@@ -51,3 +51,17 @@ pub fn swaying(ms: Int) -> WholeRun {
 pub fn strong() -> WholeRun {
   answered(number => if number is 3 | 5 | 7 | 9 { 0 } else { trial_ms })
 }
+
+// This has exactly 30 seconds of answers, less `short_by` milliseconds at the end.
+pub fn brief(short_by: Int = 0) -> WholeRun {
+  var run = Run()
+  for number in 1..=10 {
+    amber = if number % 2 == 1 { 2250 } else { 750 }
+    answered_ms = if number == 10 { 3000 - short_by } else { 3000 }
+    run.record(:amber, amber)
+    run.record(:blue, answered_ms - amber)
+    run.record(none, trial_ms - answered_ms)
+  }
+
+  run.finished
+}

@@ -1,5 +1,6 @@
 import test_tabs { BrowserTab, css, open_blank_tab, wait }
-import ./samples { always_amber, answered, balanced_at, strong, swaying }
+import ./samples { always_amber, answered, balanced_at, brief, held, strong, swaying }
+import ./sessions { WholeRun }
 import ./viewer { caption, hold, open, open_after, run_at, switch_of }
 
 with test_tabs
@@ -77,6 +78,20 @@ test "runs that are too flat together have no balance, and one balance is no spr
   expect tab.count(css(".together polyline")) == 0
   tab.click(css(".runs a", showing: "Star"))
   expect headings(tab) == []
+}
+
+test "runs that each have too few answers can have enough together" {
+  tab = open_after(List.filled(2, (Solid.cube, brief(short_by: 1))), "/results")
+  expect remarks(tab) == ["2 found no balance by themselves."]
+  expect caption(tab, :cube) == "Balanced at 11% toward blue, from 2 runs"
+}
+
+test "runs that have too few answers even together have no balance" {
+  trials: WholeRun = [held(0, amber: 8000), held(25, blue: 6999)] + List.filled(8, held(0))
+  tab = open_after(List.filled(2, (Solid.cube, trials)), "/results")
+  expect headings(tab)[1] == "There were too few answers."
+  expect remarks(tab) == ["2 found no balance by themselves.", advice]
+  expect caption(tab, :cube) == "No balance point found, so no hint"
 }
 
 test "a run that's too old to count is no part of the spread" {
