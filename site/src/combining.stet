@@ -4,7 +4,7 @@ import ./reading { Hint }
 import ./sessions { Session }
 import ./solids { Solid }
 import ./trial { Trial }
-import ./verdict { is_barely_swayed, is_upheld, judge }
+import ./verdict { has_enough_answers, is_barely_swayed, is_upheld, judge }
 
 const most_counted = 5
 
@@ -30,8 +30,9 @@ pub fn combined_balance(runs: [Session]) -> Hint? {
       and (any trial in trials { trial.hint >= hint and is_upheld(trials, trial.hint, :blue) })
   }
 
-  // A nearly flat curve gives none, and no other viewer who followed the hints is denied one.
-  claim if is_barely_swayed(trials) { result is none }
+  // A nearly flat curve gives none, and nor do too few answers. No other viewer who followed the
+  // hints is denied one.
+  claim if is_barely_swayed(trials) or not has_enough_answers(trials) { result is none }
   claim if result is none and not is_barely_swayed(trials) {
     every a in trials {
       every b in trials {

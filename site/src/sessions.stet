@@ -6,7 +6,7 @@ import ./roster { Roster, Viewer, first_viewer_id }
 import ./run { trial_count }
 import ./solids { Solid }
 import ./trial { Trial }
-import ./verdict { is_barely_swayed, is_upheld, judge }
+import ./verdict { has_enough_answers, is_barely_swayed, is_upheld, judge }
 
 pub type WholeRun = List<Trial> where it.size == trial_count
 
@@ -29,7 +29,7 @@ pub fn Session.balance(self) -> Hint? {
     }) and (any trial in @trials { trial.hint >= hint and is_upheld(@trials, trial.hint, :blue) })
   }
 
-  claim if is_barely_swayed(@trials) { result is none }
+  claim if is_barely_swayed(@trials) or not has_enough_answers(@trials) { result is none }
   claim if result is none and not is_barely_swayed(@trials) {
     every a in @trials {
       every b in @trials {

@@ -96,6 +96,9 @@ pub fn judge(trials: [Trial]) -> Verdict {
       })
   }
 
+  // Nor does it rest on a few seconds of answers.
+  claim if result is :balanced(_) { has_enough_answers(trials) }
+
   // Nor is it given to a viewer whom the hints barely swayed.
   claim (result is :flat(_)) == is_barely_swayed(trials)
 
@@ -140,6 +143,10 @@ pub spec fn is_upheld(trials: [Trial], hint: Hint, winner: Reading) -> Bool {
   onward =
     trials.filter(trial => if winner == :blue { trial.hint >= hint } else { trial.hint <= hint })
   is_favored(trials, hint, winner) and ms_toward(onward, winner) > ms_toward(onward, loser)
+}
+
+pub spec fn has_enough_answers(trials: [Trial]) -> Bool {
+  ms_toward(trials, :amber) + ms_toward(trials, :blue) >= 30_000
 }
 
 // Whether the upheld settings leave room for a balance, but the likeliest curve is nearly flat.
