@@ -57,6 +57,8 @@ A run is ten trials of eight seconds. The first has no hint. Hints then grow aga
 
 A nearly flat curve gives no balance point, and the results say "The hints barely swayed you." That's when your answers take about 59 points of hint or more to go from even to 73%. The fit rounds anything from there to 70 up to 70, which is the limit in the code. The run is kept, with its timeline, dots and table, but it names no favorite. Runs that were saved earlier are judged in the same way. During a run, the hints close in on the curve's center however flat it is.
 
+A balance point also needs at least 30 seconds of amber and blue together, over the run, or over all the counted runs for a combined one. With less, a result that would have had one says "There were too few answers.", and is like any other with no balance. That too goes for saved runs, and doesn't affect the hints during a run.
+
 A balance point is an estimate, and hasn't been checked on people. Nothing corrects for your reaction time, or for the half second in which each trial glides to its hint.
 
 How close it comes depends mostly on how strongly hints sway you, and on how many runs count. `run.tests` gives each of these made-up viewers 600 tries, with true balances from 70% toward amber to 80% toward blue. *Sway* is how many points of hint make them hold a reading 2.7 times as long. The figures are for **one / three / five** runs in a try.
@@ -110,9 +112,9 @@ The proofs cover what the page works out. What the screens then show is only tes
 - Proved, in `trial.stet`: the amber, blue and undecided totals are the milliseconds recorded for each, and come to 8,000 for each trial. Every flip is found at its time, and nothing else is called one.
 - Only tested: that the page follows your keys and fingers, and starts the clock for a fresh press and never for a release. So is pausing for Escape, the button, Command, the browser's right-click menu, a question about leaving, a sleep, a hidden tab or a window that loses the focus.
 
-**There's a balance point only if you've favored each reading at some setting, and never if the curve fitted to your answers is nearly flat.** You favored a reading if, over all the trials at one setting, you held it for longer than the other, and for at least a second. That's *upheld* if the reading is still ahead once the settings that are further toward it are counted in. For a combined balance, all of this is over the counted runs together.
+**There's a balance point only if you've favored each reading at some setting, and never from under 30 seconds of answers, or if the curve fitted to them is nearly flat.** You favored a reading if, over all the trials at one setting, you held it for longer than the other, and for at least a second. That's *upheld* if the reading is still ahead once the settings that are further toward it are counted in. For a combined balance, all of this is over the counted runs together.
 
-- Proved, in `verdict.stet`, `sessions.stet` and `combining.stet`: there's a balance point exactly when amber was upheld at one setting and blue at one further toward blue, and the curve isn't nearly flat. It lies between two such settings, or on one of them.
+- Proved, in `verdict.stet`, `sessions.stet` and `combining.stet`: there's a balance point exactly when amber was upheld at one setting and blue at one further toward blue, the curve isn't nearly flat, and amber and blue come to at least 30,000 ms. It lies between two such settings, or on one of them.
 - Only tested: fitting the curve, which decides how flat it is and where in that range the balance falls. So is the choice of hints after the first.
 - Not promised: that the hints really swayed you. Chance alone can give a balance point, and usually does if you flip slowly. "How it measures" has the figures.
 

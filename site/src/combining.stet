@@ -33,7 +33,7 @@ pub fn combined_balance(runs: [Session]) -> Hint? {
   // A nearly flat curve gives none, and nor do too few answers. No other viewer who followed the
   // hints is denied one.
   claim if is_barely_swayed(trials) or not has_enough_answers(trials) { result is none }
-  claim if result is none and not is_barely_swayed(trials) {
+  claim if result is none and not is_barely_swayed(trials) and has_enough_answers(trials) {
     every a in trials {
       every b in trials {
         if is_upheld(trials, a.hint, :amber) and is_upheld(trials, b.hint, :blue) {

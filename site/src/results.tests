@@ -4,12 +4,13 @@ import ./viewer { caption, hold, me_and_jeff, open, open_after, open_with, run_a
 
 with test_tabs
 
-// Holds amber through hints of 0 and 25, and blue at 50. The rest is undecided. That puts the
-// balance halfway from 25 to 50, and the first trial tips it up to 38.
+// Holds amber through hints of 0 and 25, blue at 50, and amber at 20. The rest is undecided. That
+// puts the balance halfway from 25 to 50, and the other trials tip it up to 38.
 fn finish_a_run(tab: BrowserTab) {
   hold(tab, "left", 16s)
   hold(tab, "right", 8s)
-  wait(58s)
+  hold(tab, "left", 8s)
+  wait(50s)
 }
 
 test "a finished run is reported, and is still there after a reload" {
@@ -20,7 +21,7 @@ test "a finished run is reported, and is still there after a reload" {
   tab.reload()
   expect tab.texts(css("h1")) == ["You favor amber. A hint of 38% evens it out."]
   expect tab.has_text(css(".lead"), "38% toward blue") and tab.has_text(css(".lead"), "53 cm away")
-  expect tab.texts(css(".stats dd")) == ["1", "16.0 s", "8.0 s", "56.0 s"]
+  expect tab.texts(css(".stats dd")) == ["2", "24.0 s", "8.0 s", "48.0 s"]
   expect shows_cube_with(tab, css(".summary canvas"), 38)
 }
 

@@ -13,6 +13,9 @@ pub fn held(hint: Hint, amber: Int = 0, blue: Int = 0) -> Trial {
   Trial { hint, spans }
 }
 
+// This lengthens the answers without changing the curve that fits them.
+pub fn twice(trials: [Trial]) -> List<Trial> { trials + trials }
+
 // A run whose answers are mirrored on the two sides of `center`, which is therefore its balance.
 pub fn balanced_at(center: Int) -> WholeRun {
   [

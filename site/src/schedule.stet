@@ -13,7 +13,8 @@ pub fn next_hint(trials: [Trial]) -> Hint {
   wanted = match judge(trials) {
     :one_sided(favorite) => further_against(favorite, trials)
     :backward => further_against(held_longer(trials), trials)
-    :balanced(found) | :flat(found) => found.center + away_from(last) * max(24 - 2 * trials.size, 8)
+    :balanced(found) | :flat(found) | :too_few(found) =>
+      found.center + away_from(last) * max(24 - 2 * trials.size, 8)
     :undecided => if last.hint > 0 { -last.hint } else { push - last.hint }
   }
 

@@ -30,7 +30,7 @@ pub fn Session.balance(self) -> Hint? {
   }
 
   claim if is_barely_swayed(@trials) or not has_enough_answers(@trials) { result is none }
-  claim if result is none and not is_barely_swayed(@trials) {
+  claim if result is none and not is_barely_swayed(@trials) and has_enough_answers(@trials) {
     every a in @trials {
       every b in @trials {
         if is_upheld(@trials, a.hint, :amber) and is_upheld(@trials, b.hint, :blue) {

@@ -6,6 +6,9 @@ import ./trial { Tally, Trial, ms_toward, tally }
 // A stray tap on a key doesn't make a favorite.
 pub const least_favor_ms = 1000
 
+// A balance needs this much of amber and blue together.
+pub const least_answered_ms = 30_000
+
 // A curve that's this wide is nearly flat, so its center could easily be somewhere else.
 const flat_width = 70.0
 
@@ -13,6 +16,8 @@ pub type Verdict =
   | balanced(Curve)
   // The hints barely swayed the viewer. This curve can aim the next hint, but isn't to be shown.
   | flat(Curve)
+  // This would be a balance, if there were more answers. It too can only aim the next hint.
+  | too_few(Curve)
   // Only this reading was ever favored.
   | one_sided(Reading)
   // Each was favored, but one of them gave way as the hints moved further toward it.
@@ -71,7 +76,7 @@ pub fn judge(trials: [Trial]) -> Verdict {
   spec has_blue = any trial in trials { is_favored(trials, trial.hint, :blue) }
 
   // There's a balance point only if the viewer has favored each reading at some setting.
-  claim (result is :balanced(_) | :flat(_) | :backward) == (has_amber and has_blue)
+  claim (result is :balanced(_) | :flat(_) | :too_few(_) | :backward) == (has_amber and has_blue)
   claim (result is :one_sided(:amber)) == (has_amber and not has_blue)
   claim (result is :one_sided(:blue)) == (has_blue and not has_amber)
 
@@ -86,8 +91,8 @@ pub fn judge(trials: [Trial]) -> Verdict {
   }
 
   // Nor does it rest on a fluke, which stronger hints toward the same reading went on to
-  // contradict.
-  claim if result is :balanced(found) {
+  // contradict. Too few answers are only blamed where this holds too.
+  claim if result is :balanced(found) | :too_few(found) {
     (any trial in trials {
       trial.hint <= found.center and is_upheld(trials, trial.hint, :amber)
     })
@@ -102,7 +107,8 @@ pub fn judge(trials: [Trial]) -> Verdict {
   // Nor is it given to a viewer whom the hints barely swayed.
   claim (result is :flat(_)) == is_barely_swayed(trials)
 
-  // Nor is it withheld from any other viewer who followed the hints.
+  // Nor is it withheld from any other viewer who followed the hints, and answered for long enough.
+  claim if result is :too_few(_) { not has_enough_answers(trials) }
   claim if result is :backward {
     every a in trials {
       every b in trials {
@@ -117,7 +123,10 @@ pub fn judge(trials: [Trial]) -> Verdict {
       and hints_upholding(trials, :blue).max() is some(high)
       and low <= high {
     found = curve.fit(trials, low, high)
-    return if found.width >= flat_width { :flat(found) } else { :balanced(found) }
+    if found.width >= flat_width { return :flat(found) }
+    times = tally(trials)
+    if times.amber + times.blue < least_answered_ms { return :too_few(found) }
+    return :balanced(found)
   }
 
   match (ever_favors(trials, :amber), ever_favors(trials, :blue)) {

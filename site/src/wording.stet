@@ -5,7 +5,7 @@ import ./reading { Hint, full_strength, hinted_reading }
 import ./roster { NameProblem, longest_name }
 import ./solids { Solid }
 import ./tuning { Tuning }
-import ./verdict { Verdict }
+import ./verdict { Verdict, least_answered_ms }
 
 // One run can't tell a balance that's this close to 0 from having no favorite.
 const even_within = 5
@@ -45,6 +45,7 @@ pub fn headline(verdict: Verdict) -> Text {
       "You favor {favorite.name}. A hint of {found.center.abs()}% evens it out."
     }
     :flat(_) => "The hints barely swayed you."
+    :too_few(_) => "There were too few answers."
     :one_sided(favorite) => "{favorite.title} stayed your favorite."
     :backward => "The hints didn’t settle it."
     :undecided => "Neither face won."
@@ -57,6 +58,8 @@ pub fn explanation(verdict: Verdict, solid: Solid) -> Text {
       + "seem nearer half the time. {perspective(solid, found.center)}"
     :flat(_) =>
       "There’s no balance point, because your answers changed too little as the hints changed."
+    :too_few(_) => "There’s no balance point, because you answered for less than "
+      + "{least_answered_ms / 1000} seconds."
     :one_sided(favorite) => "There’s no balance point, because you didn’t favor "
       + "{favorite.other().name} at any setting."
     :backward => "There’s no balance point, because a face that you favored at one setting lost "
@@ -72,6 +75,7 @@ pub fn advice(verdict: Verdict) -> Text {
   match verdict {
     :balanced(_) => "One run gives an estimate. Measure again to see how steady it is."
     :flat(_) => "Follow what you see without forcing a flip, and measure again."
+    :too_few(_) => "Keep answering, and measure again."
     :one_sided(favorite) => "On the first screen, hold the {favorite.other().name} key to see the "
       + "other reading, and try to keep it as you let go. {which_key}"
     :backward => "That can happen by chance, so measure again. {which_key}"

@@ -1,5 +1,5 @@
 import ./curve { Curve }
-import ./samples { held }
+import ./samples { held, twice }
 import ./verdict { judge }
 
 fn balanced(center: Hint, width: F64 = 12.0) -> Verdict { :balanced(Curve { center, width }) }
@@ -16,7 +16,7 @@ test "answers that were all but even with no hint don't make a favorite" {
 }
 
 test "nor does a lead of under 60%, even where there's a balance point" {
-  trials = [held(0, amber: 4600, blue: 3400), held(30, amber: 3400, blue: 4600)]
+  trials = twice([held(0, amber: 4600, blue: 3400), held(30, amber: 3400, blue: 4600)])
   expect judge(trials).balance() == 15
   expect headline(judge(trials)) == "You have no clear favorite."
 }
