@@ -154,6 +154,36 @@ test "a change of visibility pauses the run, even with no loss of focus" {
   expect tab.is_visible("Paused") and ribbon(tab) == ["blue 1.0"]
 }
 
+test "a run pauses while its picture is lost, and then waits for a fresh press" {
+  set_time_limit(120s)
+  tab = open("/measure/cube")
+  cube = role(:img, "A wire cube")
+  hold(tab, "left", 1s)
+  tab.fire_event(cube, "contextlost")
+  expect tab.is_visible("Paused")
+  hold(tab, "right", 1s)
+  tab.key_down("j")
+  wait(1s)
+  expect tab.is_visible("Paused")
+  tab.fire_event(cube, "contextrestored")
+  tab.key_repeat("j")
+  wait(1s)
+  tab.key_up("j")
+  expect tab.is_visible("Paused") and tab.texts(css(".count")) == ["Trial 1 of 10 · 0 flips"]
+  hold(tab, "right", 81s)
+  expect tab.texts(css("tbody tr"))[0] == "1 no hint 1,000 7,000 0"
+}
+
+test "a run doesn't begin while its picture is lost" {
+  tab = open("/measure/cube")
+  tab.fire_event(css("canvas"), "contextlost")
+  hold(tab, "left", 1s)
+  tab.click("Blue is nearer")
+  expect tab.is_visible("Paused") and ribbon(tab) == []
+  tab.fire_event(css("canvas"), "contextrestored")
+  expect tab.is_visible("Hold the key for the face that seems nearer")
+}
+
 test "a browser's shortcut isn't an answer, and Command pauses the run" {
   tab = open("/measure/cube")
   tab.press("ctrl+j")
