@@ -33,7 +33,7 @@ test "opening the browser's menu pauses the run" {
   expect ribbon(tab) == ["amber 2.0"] and tab.is_visible("Paused")
 }
 
-type Interruption = menu | hidden_tab | lost_focus | command | refused_reload
+type Interruption = menu | hidden_tab | lost_focus | command | refused_reload | lost_picture
 
 fn interrupt(tab: BrowserTab, interruption: Interruption) {
   match interruption {
@@ -46,6 +46,10 @@ fn interrupt(tab: BrowserTab, interruption: Interruption) {
     :command => tab.press("meta")
     // A test's tab always agrees to a reload, so this sends just the event that asks.
     :refused_reload => tab.fire_event(css("html"), "beforeunload")
+    :lost_picture => {
+      tab.fire_event(css("canvas"), "contextlost")
+      tab.fire_event(css("canvas"), "contextrestored")
+    }
   }
 }
 
