@@ -107,10 +107,10 @@ The proofs cover what the page works out. What the screens then show is only tes
 **Every millisecond of a trial counts toward one reading or toward undecided.**
 
 - Proved, in `reading.stet`: your answer is a reading exactly when only that reading's keys are held. Both or neither is undecided.
-- Proved, in `stopwatch.stet`: while the clock runs, all the time goes to the answer that you were holding. A pause counts toward nothing. Nor does a stall of over three seconds, as when a laptop sleeps. A stopped clock stays stopped until the page starts it.
+- Proved, in `stopwatch.stet`: while the clock runs, all the time goes to the answer that you were holding. A pause counts toward nothing. Nor does a stall of over three seconds, as when a laptop sleeps. A stopped clock stays stopped until the page starts it. From when it's told that the picture is lost until it's told that it's back, it's stopped and can't be started.
 - Proved, in `run.stet`: each millisecond is recorded in order, in the trial during which it passed, and a trial's hint and earlier answers never change. The first trial has no hint. After a trial's first half second, the hint to draw is the one that's recorded. A run is over at exactly 80,000 ms.
 - Proved, in `trial.stet`: the amber, blue and undecided totals are the milliseconds recorded for each, and come to 8,000 for each trial. Every flip is found at its time, and nothing else is called one.
-- Only tested: that the page follows your keys and fingers, and starts the clock for a fresh press and never for a release. So is pausing for Escape, the button, Command, the browser's right-click menu, a question about leaving, a sleep, a hidden tab or a window that loses the focus.
+- Only tested: that the page follows your keys and fingers, and starts the clock for a fresh press and never for a release. So is pausing for Escape, the button, Command, the browser's right-click menu, a question about leaving, a sleep, a lost picture, a hidden tab or a window that loses the focus.
 
 **There's a balance point only if you've favored each reading at some setting, and never from under 30 seconds of answers, or if the curve fitted to them is nearly flat.** You favored a reading if, over all the trials at one setting, you held it for longer than the other, and for at least a second. That's *upheld* if the reading is still ahead once the settings that are further toward it are counted in. For a combined balance, all of this is over the counted runs together.
 
@@ -136,6 +136,7 @@ The proofs cover what the page works out. What the screens then show is only tes
 
 - The clock starts at your first key. It stops if you pause, leave the window, open the right-click menu or press Command, and a pause is no part of a trial. Nor is a gap of over three seconds in which the page didn't run, as when a laptop sleeps, which also pauses it. The page goes by the date for that too, so setting the date forward pauses a run.
 - A fresh press of either key ends a pause, even if the other is still down. Letting go never does.
+- If the browser's graphics restart, every solid comes back by itself. A run pauses as soon as the browser says that its picture is lost, and no key or finger counts as held until that's back. Then it takes a fresh press.
 - A key that's pressed with Ctrl, Alt or Command isn't an answer.
 - A run that you leave partway isn't kept, so a link, Back or a reload asks first. If you stay, the run is paused from the moment that you tried to leave, with no key or finger counted as held. A phone's browser may reload without asking.
 - The *latest* runs are the last to be saved, whatever the device's date said.

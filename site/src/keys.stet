@@ -15,8 +15,8 @@ table reading_for(key: Str) -> Reading? {
 
 // A button for each reading. `on.answer` is sent whenever a key goes down or up, and then
 // `on.press` if it went down. `on.away` is sent when the page can no longer tell what's held.
-// `is_timed` says that a clock is running on the answers, and `is_interrupted` that a pop-up is
-// about to take the keyboard and the pointer.
+// `is_timed` says that a clock is running on the answers, and `is_interrupted` that no key
+// counts as held, as when a pop-up is about to take the keyboard and the pointer.
 pub view Keys(
   is_timed: Bool = false,
   is_interrupted: Bool = false,
@@ -28,6 +28,7 @@ pub view Keys(
   var held = Map<Control, Reading>()
 
   fn hold(control: Control, reading: Reading) {
+    if is_interrupted { return }
     @held[control] = reading
     on.answer(answer_of(@held.values()))
     on.press()

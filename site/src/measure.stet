@@ -82,6 +82,9 @@ view Measurement(solid: Solid, viewer: Viewer, on.lost) {
       } else if @is_removed {
         <h1>"This run won’t be kept"</h1>
         <p class="muted">"Its viewer has been removed."</p>
+      } else if @watch.is_blank {
+        <h1>"Paused"</h1>
+        <p class="muted">"The browser has lost the picture. It should be back in a moment."</p>
       } else if @is_counting {
         <p class="muted">"Switch keys when it flips. Let go if you can’t tell."</p>
       } else if @spans.is_empty() {
@@ -93,11 +96,16 @@ view Measurement(solid: Solid, viewer: Viewer, on.lost) {
       }
     </div>
     <div class="stage">
-      <Picture solid={solid} hint={@watch.run.shown_hint()} aria-label="A wire {solid.name}"/>
+      <Picture
+        solid={solid}
+        hint={@watch.run.shown_hint()}
+        aria-label="A wire {solid.name}"
+        on.blank={@watch.set_blank(value, now())}
+      />
     </div>
     <Keys
       is_timed={@is_counting}
-      is_interrupted={@leaving.is_held}
+      is_interrupted={@leaving.is_held or @watch.is_blank}
       on.answer={@watch.answer(value, now())}
       on.press={@watch.start(now())}
       on.away={@watch.pause(now())}

@@ -8,7 +8,8 @@ import ./solids { Solid }
 
 // A solid on a square canvas, which is painted again whenever one of these changes. With
 // `opaque`, its faces are filled in as that reading has them. With `has_gaps`, the farther wire is
-// broken wherever two cross.
+// broken wherever two cross. `on.blank` says when the browser loses the picture, as when its
+// graphics restart, and when it's back.
 pub view Picture(
   solid: Solid,
   hint: Hint = 0,
@@ -16,12 +17,23 @@ pub view Picture(
   opaque: Reading? = none,
   has_gaps: Bool = false,
   pixels: Int = 1100,
+  on.blank: Bool,
   ...canvas,
 ) {
   var pen: CanvasRenderingContext2D? = none
+  var restorations = 0
+
+  fn connect(canvas: HTMLCanvasElement) {
+    @pen = canvas.get_context("2d")
+    canvas.on_contextlost(_ => on.blank(true))
+    canvas.on_contextrestored(_ => {
+      @restorations += 1
+      on.blank(false)
+    })
+  }
 
   task repaint {
-    restart on @pen is none, solid, hint, spin, opaque, has_gaps
+    restart on @pen is none, @restorations, solid, hint, spin, opaque, has_gaps
 
     context = @pen else return
     corners = solid.corners(spin: spin)
@@ -34,11 +46,5 @@ pub view Picture(
     }
   }
 
-  <canvas
-    width={pixels}
-    height={pixels}
-    role="img"
-    on.mount={@pen = element.get_context("2d")}
-    ...
-  ></canvas>
+  <canvas width={pixels} height={pixels} role="img" on.mount={connect(element)} ...></canvas>
 }
