@@ -2,7 +2,7 @@ import json
 import test_tabs { BrowserTab, css, open_blank_tab, wait }
 import ./samples { always_amber, balanced_at }
 import ./sessions { Session }
-import ./viewer { hold, open, open_after }
+import ./viewer { caption, hold, me_and_jeff, open, open_after }
 import ./viewer_picker
 
 with test_tabs
@@ -50,6 +50,17 @@ test "whichever run is damaged, and however, just that one is left out" {
   tab.store(:local, "history", `{"last_id":3,"sessions":[` + runs.join(",") + `]}`)
   tab.visit("/results")
   expect tab.texts(css(".finding")) == findings
+}
+
+test "a run that has lost the mark of its viewer isn't counted as Me's" {
+  var history = me_and_jeff()
+  history.roster.choose(1)
+  tab = open_blank_tab()
+  tab.store(:local, "history", json.encode(history).replace(`"viewer_id":2,`, ""))
+  tab.visit("/gallery")
+  expect caption(tab, :cube) == "Balanced at 11% toward blue"
+  viewer_picker.choose(tab, "Jeff")
+  expect caption(tab, :cube) == "Not measured, so no hint"
 }
 
 fn is_warned(tab: BrowserTab) -> Bool {
