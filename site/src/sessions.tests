@@ -64,6 +64,40 @@ test "a run that has lost its viewer's id is left out, and the viewers and switc
   expect read_history(text) == history
 }
 
+// Each way to remove one member or item from some JSON, down to this depth.
+fn with_one_part_lost(node: json.Node, depth: Int) -> List<Text> {
+  if depth == 0 { return [] }
+  var parts = List<(Text, json.Node)>()
+  if node.as_object() is some(members) {
+    for member in members { parts.push((`"` + member.name + `":`, member.value)) }
+  } else if node.as_list() is some(items) {
+    for item in items { parts.push(("", item)) }
+  }
+
+  (open, close) = if node.as_list() is none { ("\{", "}") } else { ("[", "]") }
+  whole = parts.map(((label, value)) => label + value.json())
+  var texts = List<Text>()
+  for i, (label, value) in parts {
+    texts.push(open + (whole[..i] + whole[i + 1..]).join(",") + close)
+    for inner in with_one_part_lost(value, depth - 1) {
+      texts.push(open + (whole[..i] + [label + inner] + whole[i + 1..]).join(",") + close)
+    }
+  }
+
+  texts
+}
+
+test "whichever two parts of the saved text are lost, no run goes to another viewer" {
+  set_time_limit(120s)
+  history = me_and_jeff()
+  for once in with_one_part_lost(json.parse(json.encode(history)).root(), 3) {
+    for text in [copy once] + with_one_part_lost(json.parse(once).root(), 3) {
+      found = read_history(text) else continue
+      for run in found.sessions { expect history.sessions.has(run) }
+    }
+  }
+}
+
 const before_viewers: [u8] = embed "before_viewers.json"
 
 test "what's left of a damaged history from before there were viewers goes to Me" {
