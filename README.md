@@ -127,7 +127,8 @@ The proofs cover what the page works out. What the screens then show is only tes
 
 **Runs and viewers outlast a reload and are the same in every tab, or the page says that they weren't saved.** This is only tested, as is what happens if the browser's saved text is damaged.
 
-- Each saved run is checked as it's read, and must have ten trials of exactly 8,000 ms. One that doesn't, or is otherwise damaged, is left out without a notice, and the rest are shown. The exception is a run that names no viewer, which can go to "Me" (see REVIEWS.md).
+- Each saved run is checked as it's read, and must have ten trials of exactly 8,000 ms. One that doesn't, or is otherwise damaged, is left out without a notice, and the rest are shown. A run that names no viewer is damaged too, unless the text is from before there were viewers, with no list of them and no run that names one.
+- Damage that leaves a valid run can't be noticed, as when a digit changes, a stretch loses its answer and so is undecided, or a run loses its switch and so is on.
 - A viewer whose name is lost keeps their runs, under a name such as "Viewer 2".
 - If the text as a whole can't be read, as when it's cut short, no runs or viewers are shown, also without a notice.
 - At the next save, the browser's storage keeps a copy of the damaged text, but the page can't restore from it.

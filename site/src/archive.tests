@@ -55,12 +55,14 @@ test "whichever run is damaged, and however, just that one is left out" {
 test "a run that has lost the mark of its viewer isn't counted as Me's" {
   var history = me_and_jeff()
   history.roster.choose(1)
+  text = json.encode(history).replace(`"viewer_id":2,`, "")
   tab = open_blank_tab()
-  tab.store(:local, "history", json.encode(history).replace(`"viewer_id":2,`, ""))
+  tab.store(:local, "history", text)
   tab.visit("/gallery")
   expect caption(tab, :cube) == "Balanced at 11% toward blue"
   viewer_picker.choose(tab, "Jeff")
   expect caption(tab, :cube) == "Not measured, so no hint"
+  expect tab.stored_keys(:local).any(key => tab.stored(:local, key) == text)
 }
 
 fn is_warned(tab: BrowserTab) -> Bool {

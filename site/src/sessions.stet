@@ -56,7 +56,15 @@ pub fn History.runs_of(self, viewer_id: Int) -> List<Session> {
 }
 
 pub fn read_history(text: Str) -> History? {
-  var history = json.decode_saved<History>(text) catch _ { try salvage(text) }
+  // This stops short of the trials, which are most of the text, and are decoded below.
+  outline = json.Options { max_depth: 3, keep_deeper_raw: true }
+  document = json.parse_with(text, outline) catch _ { return none }
+  saved = document.root()
+  var history = if has_lost_an_owner(saved) {
+    try salvage(saved)
+  } else {
+    json.decode_saved<History>(text) catch _ { try salvage(saved) }
+  }
 
   // Even a roster that can be read may lack a run's owner, or have a name twice.
   history.roster = Roster.rebuild(
@@ -71,19 +79,30 @@ pub fn read_history(text: Str) -> History? {
   history
 }
 
+// A run that names no viewer is read as the first one's. That's only right if the text is from
+// before there were viewers, when it had no roster and no run named one.
+fn has_lost_an_owner(saved: json.Node) -> Bool {
+  var has_viewers = saved.get("roster") is not none, has_unmarked_run = false
+  for item in saved.at("sessions").as_list() else return false {
+    if names_its_viewer(item) { has_viewers = true } else { has_unmarked_run = true }
+  }
+
+  has_viewers and has_unmarked_run
+}
+
+fn names_its_viewer(run: json.Node) -> Bool { run.at("viewer_id").as_int() is not none }
+
 // Reads each run and viewer by itself, so that one that's damaged doesn't cost the others.
-fn salvage(text: Str) -> History? {
-  saved = json.parse(text) catch _ { return none }
+fn salvage(saved: json.Node) -> History? {
   var history = History { last_id: saved.at("last_id").as_int() else 0 }
-  listed = saved.at("roster").at("viewers").as_list()
+  needs_marks = has_lost_an_owner(saved)
   for item in try saved.at("sessions").as_list() {
-    // Only a run from before there were viewers can be taken for the first one's.
-    if listed is not none and item.at("viewer_id").as_int() is none { continue }
+    if needs_marks and not names_its_viewer(item) { continue }
     if json.try_decode<Session>(item.json()) is some(session) { history.sessions.push(session) }
   }
 
   var viewers = List<Viewer>()
-  if listed is some(items) {
+  if saved.at("roster").at("viewers").as_list() is some(items) {
     for item in items {
       if json.try_decode<Viewer>(item.json()) is some(viewer) { viewers.push(viewer) }
     }

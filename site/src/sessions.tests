@@ -59,7 +59,7 @@ test "damage to the viewers costs no run, and gives none to another viewer" {
 test "a run that has lost its viewer's id is left out, and the viewers and switches are kept" {
   var history = me_and_jeff()
   history.switch_run(1, false)
-  text = json.encode(history).replace(`"viewer_id":2`, each(`"viewer_id":"?"`, `"other":2`))
+  text = json.encode(history).replace(`"viewer_id":2,`, each(`"viewer_id":"?",`, `"other":2,`, ""))
   history.remove(2)
   expect read_history(text) == history
 }
