@@ -2,12 +2,13 @@
 // A high-contrast theme replaces the page's colors, and a page test can't turn one on. This looks at
 // the built site's pixels under a dark one and a light one.
 import assert from "node:assert/strict";
+import { setTimeout as sleep } from "node:timers/promises";
 import { withTab } from "./support/chromium.mjs";
 import { twoRuns } from "./support/history.mjs";
 
 // WCAG's measures. It asks for a contrast of 3 for a chart or a control.
-const linear = value => value <= 10 ? value / 3294 : ((value / 255 + 0.055) / 1.055) ** 2.4;
-const light = ([r, g, b]) => 0.2126 * linear(r) + 0.7152 * linear(g) + 0.0722 * linear(b);
+const linear = Array.from({ length: 256 }, (_, value) => value <= 10 ? value / 3294 : ((value / 255 + 0.055) / 1.055) ** 2.4);
+const light = color => 0.2126 * linear[color[0]] + 0.7152 * linear[color[1]] + 0.0722 * linear[color[2]];
 const contrast = (a, b) => (Math.max(light(a), light(b)) + 0.05) / (Math.min(light(a), light(b)) + 0.05);
 const hue = ([r, , b]) => r > b + 60 ? "amber" : b > r + 60 ? "blue" : "undecided";
 
@@ -57,24 +58,72 @@ await withTab(async ({ send, inPage, visit, click }) => {
     }
   }
 
-  await send("Emulation.setDeviceMetricsOverride", { width: 1000, height: 2600, deviceScaleFactor: 1, mobile: false });
-  await inPage(text => localStorage.setItem("history", text), twoRuns);
+  // A part is all the elements of one kind inside `scope`, if they're controls or have no others in them.
+  const findParts = scope => inPage(scope => {
+    const kind = element => [element.localName, ...element.classList].join(".")
+      + (element.matches("[aria-pressed=true], [aria-current], :checked") ? " (on)" : "");
+    window.parts = {};
+    for (const element of document.querySelectorAll(`:is(${scope}) :is(a, button, svg.icon, :not(:has(*), svg.icon *, canvas))`)) {
+      const name = `${kind(element.parentElement)} > ${kind(element)}`;
+      if (element.checkVisibility({ visibilityProperty: true })) (window.parts[name] ??= []).push(element);
+    }
+    return Object.keys(window.parts);
+  }, scope);
 
-  async function checkScreen(check) {
+  // How much of its first element's width and height a part paints with at least this contrast, which
+  // is found by hiding it.
+  async function paintedShare(name, least) {
+    const { x, y, width, height } = await inPage(name => {
+      // An axis's label has no width of its own.
+      const [element] = window.parts[name], range = new Range();
+      range.selectNodeContents(element);
+      return (element.matches(".ticks > *") ? range : element).getBoundingClientRect().toJSON();
+    }, name);
+    const box = { x: Math.max(x - 2, 0), y: Math.max(y - 2, 0), width: width + 4, height: height + 4 };
+    const setStyle = style => inPage((name, style) => {
+      for (const element of window.parts[name]) Object.assign(element.style, style);
+    }, name, style);
+    const shown = await look(box);
+    await setStyle({ transition: "none", filter: "opacity(0)" });
+    const hidden = await look(box);
+    await setStyle({ filter: "" });
+    const rows = shown.map((row, down) => row.map((color, across) => contrast(color, hidden[down][across]) >= least));
+    const span = marks => marks.includes(true) ? (marks.lastIndexOf(true) - marks.indexOf(true) + 1) / marks.length : 0;
+    return [span(rows[0].map((_, across) => rows.some(row => row[across]))), span(rows.map(row => row.includes(true)))];
+  }
+
+  async function open(address, words, height = 700) {
+    await send("Emulation.setDeviceMetricsOverride", { width: 1000, height, deviceScaleFactor: 1, mobile: false });
+    await visit(address);
+    await click("body", words);
+  }
+
+  // Whatever can be seen with no theme has to be plain to see in both. It may shrink by up to half,
+  // as a switch does when it becomes a checkbox.
+  async function checkScreen(scope, check = () => {}) {
+    await setTheme(null);
+    const usual = new Map();
+    for (const name of await findParts(scope)) usual.set(name, await paintedShare(name, 1.3));
+    assert.ok(usual.size > 0);
     for (const theme of ["dark", "light"]) {
       await setTheme(theme);
+      await expectDarkSolids(theme, `:is(${scope}) canvas`);
+      for (const [name, shares] of usual) {
+        const isPlain = (await paintedShare(name, 3)).every((share, i) => share >= shares[i] / 2);
+        if (!isPlain) problems.push(`${theme}: ${name} is hard to see`);
+      }
       await check(theme);
     }
   }
 
-  await visit("/");
-  await click("body", "Measure me");
-  await checkScreen(theme => expectDarkSolids(theme, "canvas"));
+  await inPage(text => localStorage.setItem("history", text), twoRuns);
+  await open("/", "Measure me");
+  await checkScreen("body");
+  await send("Input.dispatchKeyEvent", { type: "keyDown", key: "f", code: "KeyF" });
+  await checkScreen(".keys");
 
-  await visit("/results");
-  await click("body", "All your runs");
-  await checkScreen(async theme => {
-    await expectDarkSolids(theme, "canvas");
+  await open("/results", "All your runs", 2600);
+  await checkScreen("main", async theme => {
     for (const answer of ["amber", "blue", "undecided"]) {
       for (const part of [".timeline .ribbon ", ".runs .ribbon ", ".swatch"]) {
         await expectHue(theme, `${part}.${answer}`, answer);
@@ -82,26 +131,32 @@ await withTab(async ({ send, inPage, visit, click }) => {
     }
   });
 
-  await visit("/gallery");
-  await click("body", "Balanced for you");
-  await checkScreen(theme => expectDarkSolids(theme, "canvas"));
+  await inPage(() => { Storage.prototype.setItem = () => { throw new DOMException("", "QuotaExceededError"); }; });
+  await click("[role=switch]", "Dismiss");
+  await checkScreen(".unsaved, .counting");
+  await click(".chosen", "Add viewer");
+  await checkScreen("dialog");
+
+  await open("/gallery", "Balanced for you", 1400);
+  await checkScreen("main");
 
   await click(".look", "Gaps at crossings");
   await inPage(() => document.activeElement.blur());
-  await checkScreen(async theme => {
-    await expectDarkSolids(theme, "dialog canvas");
+  await checkScreen("dialog", async theme => {
     await expectHue(theme, "[type=range]", "amber");
     await expectHue(theme, "[type=range]", "blue", -4);
   });
 
-  await visit("/measure/cube");
-  await click("body", "Hold the key");
+  await open("/measure/cube", "Hold the key");
   await send("Input.dispatchKeyEvent", { type: "keyDown", key: "f", code: "KeyF" });
-  await click("body", "Trial 2 of 10");
-  await checkScreen(async theme => {
-    await expectDarkSolids(theme, "canvas");
+  await sleep(1500);
+  for (const theme of ["dark", "light"]) {
+    await setTheme(theme);
     await expectHue(theme, ".ribbon .amber", "amber");
-  });
+  }
+
+  await send("Input.dispatchKeyEvent", { type: "keyDown", key: "Escape", code: "Escape" });
+  await checkScreen("main");
 
   assert.deepEqual([...new Set(problems)], []);
 });

@@ -1,4 +1,4 @@
-// The saved text of two cube runs, each balanced at 11% toward blue. Each has 19 flips, and ends with
+// The saved text of two cube runs, each balanced at 12% toward blue. Each has 19 flips, and ends with
 // two seconds undecided.
 const trials = [0, 25, -8, 30, -4, 26, 0, 22, 3, 20].map((hint, i) => {
   const amber = i % 2 === 0 ? 6000 : 2000, undecided = i === 9 ? [{ ms: 2000 }] : [];
