@@ -49,6 +49,10 @@ A solid's close-up has a switch, "Gaps at crossings", which breaks the wire that
 - The gaps follow the slider and the spin.
 - The switch is off each time that a close-up opens, and Reset leaves it alone. No solid outside the close-up ever has a gap.
 
+## High contrast
+
+Under a high-contrast theme, dark or light, words and lines take the theme's colors. Amber, blue and undecided keep their own, and the first two are darker in a light theme. Solids keep their dark background, and whatever is chosen or held has a ring. `test/high_contrast.mjs` checks each screen's pixels under Chromium's two emulated themes. No real one has been tried.
+
 ## How it measures
 
 A *hint* is perspective and shading that support one reading. At 100%, the eye is four of the solid's radii away, and at 50% it's twice as far.

@@ -15,11 +15,12 @@
   /* These are the hues in paint.stet. */
   --amber: oklch(0.77 0.14 70);
   --blue: oklch(0.77 0.13 240);
+  --undecided: oklch(0.5 0.015 260);
 }
 
 .amber { --tone: var(--amber); }
 .blue { --tone: var(--blue); }
-.undecided { --tone: oklch(0.5 0.015 260); }
+.undecided { --tone: var(--undecided); }
 b.amber, b.blue { color: var(--tone); }
 
 h1, h2, h3, p { margin: 0; }
@@ -44,3 +45,31 @@ canvas { display: block; width: 100%; height: auto; }
 .ticks > * { display: flex; justify-content: center; width: 0; white-space: nowrap; }
 .ticks > :first-child { justify-content: start; }
 .ticks > :last-child { justify-content: end; }
+
+@media (forced-colors: active) {
+  :root { --undecided: oklch(0.6 0 0); }
+
+  /* A high-contrast theme replaces most colors by itself, but not these elements'. */
+  .chart, [type="range"], [aria-current], [aria-pressed="true"] {
+    --background: Canvas;
+    --card: Canvas;
+    --foreground: CanvasText;
+    --muted-foreground: CanvasText;
+    --rule: CanvasText;
+    --ring: CanvasText;
+  }
+
+  /* These colors carry a meaning, so the theme mustn't replace them. */
+  .ribbon, .swatch::before, b.amber, b.blue, canvas { forced-color-adjust: none; }
+
+  /* On white, a brighter wire would look fainter. */
+  canvas { background: #0b0e14; }
+
+  .chart .balance { stroke-width: 2; }
+  [aria-current], [aria-pressed="true"] { box-shadow: 0 0 0 3px Highlight; }
+  button:disabled { opacity: 1; }
+}
+
+@media (forced-colors: active) and (prefers-color-scheme: light) {
+  :root { --amber: oklch(0.56 0.13 65); --blue: oklch(0.5 0.15 250); }
+}

@@ -58,12 +58,15 @@ await withTab(async ({ send, inPage, visit, click }) => {
     }
   }
 
-  // A part is all the elements of one kind inside `scope`, if they're controls or have no others in them.
+  // A part is all the elements of one kind inside `scope`, if they're controls, or have words of their
+  // own, or have nothing in them.
   const findParts = scope => inPage(scope => {
     const kind = element => [element.localName, ...element.classList].join(".")
       + (element.matches("[aria-pressed=true], [aria-current], :checked") ? " (on)" : "");
     window.parts = {};
-    for (const element of document.querySelectorAll(`:is(${scope}) :is(a, button, svg.icon, :not(:has(*), svg.icon *, canvas))`)) {
+    for (const element of document.querySelectorAll(`:is(${scope}) :not(canvas, svg.icon *)`)) {
+      const hasWords = [...element.childNodes].some(node => node instanceof Text && node.data.trim());
+      if (!hasWords && !element.matches("a, button, svg.icon, :not(:has(*))")) continue;
       const name = `${kind(element.parentElement)} > ${kind(element)}`;
       if (element.checkVisibility({ visibilityProperty: true })) (window.parts[name] ??= []).push(element);
     }
@@ -71,8 +74,8 @@ await withTab(async ({ send, inPage, visit, click }) => {
   }, scope);
 
   // How much of its first element's width and height a part paints with at least this contrast, which
-  // is found by hiding it.
-  async function paintedShare(name, least) {
+  // is found by hiding it, and whether that's just a block.
+  async function painted(name, least) {
     const { x, y, width, height } = await inPage(name => {
       // An axis's label has no width of its own.
       const [element] = window.parts[name], range = new Range();
@@ -88,8 +91,11 @@ await withTab(async ({ send, inPage, visit, click }) => {
     const hidden = await look(box);
     await setStyle({ filter: "" });
     const rows = shown.map((row, down) => row.map((color, across) => contrast(color, hidden[down][across]) >= least));
-    const span = marks => marks.includes(true) ? (marks.lastIndexOf(true) - marks.indexOf(true) + 1) / marks.length : 0;
-    return [span(rows[0].map((_, across) => rows.some(row => row[across]))), span(rows.map(row => row.includes(true)))];
+    const span = marks => marks.includes(true) ? marks.lastIndexOf(true) - marks.indexOf(true) + 1 : 0;
+    const across = span(rows[0].map((_, column) => rows.some(row => row[column])));
+    const down = span(rows.map(row => row.includes(true)));
+    const isBlock = rows.flat().filter(Boolean).length > 0.95 * across * down;
+    return { width: across / box.width, height: down / box.height, isBlock };
   }
 
   async function open(address, words, height = 700) {
@@ -103,14 +109,18 @@ await withTab(async ({ send, inPage, visit, click }) => {
   async function checkScreen(scope, check = () => {}) {
     await setTheme(null);
     const usual = new Map();
-    for (const name of await findParts(scope)) usual.set(name, await paintedShare(name, 1.3));
+    for (const name of await findParts(scope)) usual.set(name, await painted(name, 1.3));
     assert.ok(usual.size > 0);
     for (const theme of ["dark", "light"]) {
       await setTheme(theme);
       await expectDarkSolids(theme, `:is(${scope}) canvas`);
-      for (const [name, shares] of usual) {
-        const isPlain = (await paintedShare(name, 3)).every((share, i) => share >= shares[i] / 2);
-        if (!isPlain) problems.push(`${theme}: ${name} is hard to see`);
+      for (const [name, before] of usual) {
+        const { width, height, isBlock } = await painted(name, 3);
+        if (width < before.width / 2 || height < before.height / 2) problems.push(`${theme}: ${name} is hard to see`);
+
+        // The browser paints the theme's background behind words, which hides any that have that color.
+        const hasWords = await inPage(name => window.parts[name][0].textContent !== "", name);
+        if (hasWords && isBlock && !before.isBlock) problems.push(`${theme}: ${name} is blotted out`);
       }
       await check(theme);
     }

@@ -34,3 +34,7 @@ p { min-height: 2lh; font-size: 0.9rem; text-align: center; text-wrap: balance; 
   .stage { grid-area: 2 / 2; }
   label { grid-area: 2 / 3; place-self: end; }
 }
+
+@media (forced-colors: active) {
+  .slider input { forced-color-adjust: none; }
+}

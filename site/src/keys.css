@@ -47,3 +47,7 @@ kbd {
   .key { min-height: 6rem; }
   kbd { display: none; }
 }
+
+@media (forced-colors: active) {
+  .key[aria-pressed="true"] { background: Canvas; color: CanvasText; }
+}

@@ -59,3 +59,7 @@ h1 { font-size: clamp(1.2rem, 4vw, 1.9rem); }
   .whose { grid-area: whose; }
   .progress button { grid-area: pause; justify-self: end; }
 }
+
+@media (forced-colors: active) {
+  .running :global(.ribbon) { opacity: 1; }
+}

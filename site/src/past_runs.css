@@ -32,3 +32,7 @@ a[aria-current] { border-color: var(--border); }
   label { align-items: baseline; }
   input { align-self: center; }
 }
+
+@media (forced-colors: active) {
+  a[aria-current] { color: CanvasText; }
+}

@@ -8,3 +8,7 @@
 }
 
 span { flex: none; background: var(--tone); }
+
+@media (forced-colors: active) {
+  .ribbon { outline: 1px solid CanvasText; background: Canvas; }
+}

@@ -13,3 +13,8 @@
 
 p { display: flex; align-items: center; gap: 1em; }
 button { min-height: 1.5rem; padding: 0; background: none; color: inherit; text-decoration: underline; }
+
+@media (forced-colors: active) {
+  .unsaved { padding: 0.5rem 1rem; border: 2px solid; }
+  button { padding-inline: 0.5rem; }
+}

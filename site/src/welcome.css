@@ -34,3 +34,8 @@ h1 { font-size: clamp(2.1rem, 6vw, 4.5rem); }
   .welcome { grid-template: "pitch" "practice" "invitation" / minmax(0, 1fr); align-content: start; }
   .layers { max-width: 26rem; }
 }
+
+/* The solid underneath has the dark background, and has to show through. */
+@media (forced-colors: active) {
+  .reveal :global(canvas) { background: none; }
+}
