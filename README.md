@@ -105,7 +105,7 @@ The proofs cover what the page works out. What the screens then show is only tes
 
 **A gap is only ever in the farther of two wires, where they cross.**
 
-- Proved, in `crossings.stet`: a wire is picked for a gap exactly when another crosses it and is nearer there. The page tells which is nearer by the hint's shading, so with no hint there are no gaps. No crossing breaks both wires, and wires that share a corner never break each other. A wire that's wholly in front of another is never broken by it.
+- Proved, in `crossings.stet`: a wire is picked for a gap exactly when another crosses it and is nearer there. The page tells which is nearer by the hint's shading, so with no hint there are no gaps. No crossing puts a gap in both of its wires, though a third wire may break the other (see "Limits"). Wires that share a corner never break each other. A wire that's wholly in front of another is never broken by it.
 - Only tested: that going by the shading agrees with real lines of sight. So is painting each gap: its place and width, what shows through it, and that it appears only in a close-up whose switch is on.
 
 **Every millisecond of a trial counts toward one reading or toward undecided.**
@@ -114,7 +114,7 @@ The proofs cover what the page works out. What the screens then show is only tes
 - Proved, in `stopwatch.stet`: while the clock runs, all the time goes to the answer that you were holding. A pause counts toward nothing. Nor does a stall of over three seconds, as when a laptop sleeps. A stopped clock stays stopped until the page starts it. From when it's told that the picture is lost until it's told that it's back, it's stopped and can't be started.
 - Proved, in `run.stet`: each millisecond is recorded in order, in the trial during which it passed, and a trial's hint and earlier answers never change. The first trial has no hint. After a trial's first half second, the hint to draw is the one that's recorded. A run is over at exactly 80,000 ms.
 - Proved, in `trial.stet`: the amber, blue and undecided totals are the milliseconds recorded for each, and come to 8,000 for each trial. Every flip is found at its time, and nothing else is called one.
-- Only tested: that the page follows your keys and fingers, and starts the clock for a fresh press and never for a release. So is pausing for Escape, the button, Command, the browser's right-click menu, a question about leaving, a sleep, a lost picture, a hidden tab or a window that loses the focus.
+- Only tested: that the page follows your keys and fingers, and starts the clock for a fresh press and never for a release. So is pausing for Escape, the button, Command, the browser's right-click menu, a question about leaving, a sleep, a lost picture, a hidden tab or a window that loses the focus. `test/graphics_restart.mjs` really restarts Chromium's graphics, to see that the run pauses and every solid comes back.
 
 **There's a balance point only if you've favored each reading at some setting, and never from under 30 seconds of answers, or if the curve fitted to them is nearly flat.** You favored a reading if, over all the trials at one setting, you held it for longer than the other, and for at least a second. That's *upheld* if the reading is still ahead once the settings that are further toward it are counted in. For a combined balance, all of this is over the counted runs together.
 
@@ -152,6 +152,13 @@ The proofs cover what the page works out. What the screens then show is only tes
 - A flip is a change from one reading to the other, with or without undecided time between them.
 - The results name a favorite only if the balance is over five points from 0, and the curve gives that reading at least 60% of the time with no hint.
 - When one reading stayed your favorite, the advice ends by saying which key is which, in case you swapped them.
+
+## Limits
+
+- With gaps on, a third wire at a crossing may tint the nearer one, or break it with a gap of its own.
+- On a screen that's under 360 pixels wide, a chart's labels may overlap.
+- Two viewers' names can look alike, as when one has an invisible character.
+- F and J need a keyboard layout that types those letters. The arrows and the buttons work with any.
 
 ## Stet's parts
 
