@@ -5,6 +5,7 @@ import { setTimeout as sleep } from "node:timers/promises";
 import { withTab } from "./support/chromium.mjs";
 import { twoRuns } from "./support/history.mjs";
 
+// Without the last flag, Chromium gives up its GPU at the third restart, and then smooths edges differently.
 const softwareGpu = [
   "--enable-gpu", "--use-gl=angle", "--use-angle=swiftshader", "--enable-unsafe-swiftshader",
   "--ignore-gpu-blocklist", "--enable-gpu-rasterization", "--disable-gpu-process-crash-limit",
@@ -40,8 +41,7 @@ await withTab(async ({ send, inPage, visit, click }) => {
     await send("Browser.crashGpuProcess");
     await until(() => inPage(count => window.restored >= count, before.length / 4), `${screen}: nothing was restored`);
 
-    // The browser may paint it without the GPU this time, which rounds a little differently.
-    const isBack = async () => (await pictures()).every((light, i) => Math.abs(light / before[i] - 1) < 0.01);
+    const isBack = async () => (await pictures()).every((light, i) => light === before[i]);
     await until(isBack, `${screen}: a solid didn't come back as it was`);
   }
 

@@ -132,7 +132,7 @@ await withTab(async ({ send, inPage, visit, click }) => {
   await send("Input.dispatchKeyEvent", { type: "keyDown", key: "f", code: "KeyF" });
   await checkScreen(".keys");
 
-  await open("/results", "All your runs", 2600);
+  await open("/results", "Count this run", 2600);
   await checkScreen("main", async theme => {
     for (const answer of ["amber", "blue", "undecided"]) {
       for (const part of [".timeline .ribbon ", ".runs .ribbon ", ".swatch"]) {

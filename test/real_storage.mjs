@@ -21,7 +21,7 @@ await withTab(async ({ send, inPage, visit, click }) => {
     await click(`[aria-label=${solid}]`);
     await click(".start", "Trial 1 of 10");
     await send("Input.dispatchKeyEvent", { type: "keyDown", key: "f", code: "KeyF" });
-    await click("body", "All your runs");
+    await click("body", "Count this run");
     const notices = await texts("[role=alert]");
     if (notices.length === 0) return false;
     assert.deepEqual(notices, ["Your changes couldn't be saved on this device. Dismiss"]);
@@ -42,6 +42,7 @@ await withTab(async ({ send, inPage, visit, click }) => {
   await inPage(() => { localStorage.filler = localStorage.filler.slice(localStorage.history.length); });
   assert.equal(await finishRun("Tent"), false);
   await visit("/results");
+  await click("body", "Count this run");
   assert.deepEqual(await texts(".finding"), ["Tent, no balance point", "Cube, no balance point"]);
 
   await beforeEachPage(() => Object.defineProperty(window, "localStorage", {
