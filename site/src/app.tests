@@ -1,6 +1,6 @@
-import test_tabs { css, open_blank_tab }
-import ./samples { always_amber, balanced_at }
-import ./viewer { me_and_jeff, open, open_after, open_with }
+import test_tabs { css }
+import ./browsing { open, open_after, open_with }
+import ./samples { always_amber, balanced_at, me_and_jeff }
 
 with test_tabs
 
@@ -41,19 +41,13 @@ test "an address with no such solid leads back to the start" {
 }
 
 test "a saved run that's incomplete isn't reported" {
-  tab = open_blank_tab()
-  tab.store(
-    :local,
-    "history",
-    `{"sessions":[{"id":1,"solid":"cube","ended":"2027-01-01T00:00:00Z","trials":[]}]}`,
-  )
-  tab.visit("/results")
+  text = `{"sessions":[{"id":1,"solid":"cube","ended":"2027-01-01T00:00:00Z","trials":[]}]}`
+  tab = open("/results", saved: text)
   expect tab.is_visible("No results yet")
 }
 
 test "random use doesn't break the page" {
   set_time_limit(120s)
   tab = open_after([(:cube, balanced_at(20))], each("/", "/results", "/gallery"))
-  tab.set_frame_rate(4)
   expect tab.run_random_steps(40) succeeds
 }

@@ -1,9 +1,8 @@
 import json
-import test_tabs { BrowserTab, css, open_blank_tab, wait }
-import ./samples { always_amber, balanced_at }
+import test_tabs { BrowserTab, css, wait }
+import ./browsing { caption, delete_run, hold, open, open_after, open_picker }
+import ./samples { always_amber, balanced_at, me_and_jeff }
 import ./sessions { Session }
-import ./viewer { caption, hold, me_and_jeff, open, open_after }
-import ./viewer_picker
 
 with test_tabs
 
@@ -13,13 +12,10 @@ test "a saved run that can't be read doesn't take the others with it" {
   _ = history.add(1, :cube, Clock.now(), balanced_at(20))
   _ = history.add(1, :star, Clock.now(), always_amber())
   text = json.encode(history).replace("star", "teapot")
-  tab = open_blank_tab()
-  tab.store(:local, "history", text)
-  tab.visit("/results")
+  tab = open("/results", saved: text)
   expect tab.texts(css(".finding")) == ["Cube, 20% toward blue"]
 
   tab.visit("/measure/tent")
-  tab.set_frame_rate(4)
   hold(tab, "left", 82s)
   tab.reload()
   expect tab.address() == "/results?id=3"
@@ -46,9 +42,7 @@ test "whichever run is damaged, and however, just that one is left out" {
     if i != damaged { findings.insert(0, "{solid.title}, 20% toward blue") }
   }
 
-  tab = open_blank_tab()
-  tab.store(:local, "history", `{"last_id":3,"sessions":[` + runs.join(",") + `]}`)
-  tab.visit("/results")
+  tab = open("/results", saved: `{"last_id":3,"sessions":[` + runs.join(",") + `]}`)
   expect tab.texts(css(".finding")) == findings
 }
 
@@ -56,11 +50,9 @@ test "a run that has lost the mark of its viewer isn't counted as Me's" {
   var history = me_and_jeff()
   history.roster.choose(1)
   text = json.encode(history).replace(`"viewer_id":2,`, "")
-  tab = open_blank_tab()
-  tab.store(:local, "history", text)
-  tab.visit("/gallery")
+  tab = open("/gallery", saved: text)
   expect caption(tab, :cube) == "Balanced at 11% toward blue"
-  viewer_picker.choose(tab, "Jeff")
+  browsing.choose_viewer(tab, "Jeff")
   expect caption(tab, :cube) == "Not measured, so no hint"
   expect tab.stored_keys(:local).any(key => tab.stored(:local, key) == text)
 }
@@ -70,7 +62,7 @@ fn is_warned(tab: BrowserTab) -> Bool {
 }
 
 // This goes by links, since loading the page again would start its storage afresh.
-fn finish_a_run(tab: BrowserTab, solid: Solid) {
+fn measure_by_links(tab: BrowserTab, solid: Solid) {
   tab.set_frame_rate(2)
   tab.click("Measure")
   tab.click(solid.title)
@@ -87,7 +79,7 @@ test "each run that can't be saved is reported, even after the last notice was d
   tab = with_three_runs()
   tab.set_storage_full(true)
   for _ in 0..2 {
-    finish_a_run(tab, :cube)
+    measure_by_links(tab, :cube)
     expect is_warned(tab)
     tab.click("Dismiss")
     expect not is_warned(tab)
@@ -103,16 +95,13 @@ test "once another tab has made room, the next run is saved, and what it deleted
   set_time_limit(120s)
   tab = with_three_runs()
   tab.set_storage_full(true)
-  finish_a_run(tab, :star)
+  measure_by_links(tab, :star)
   tab.click("Dismiss")
   tab.set_storage_full(false)
   other = open("/results")
-  for id in [1, 2] {
-    other.click("Delete run {id}")
-    other.click("Delete")
-  }
+  for id in [1, 2] { delete_run(other, id) }
 
-  finish_a_run(tab, :tent)
+  measure_by_links(tab, :tent)
   expect not is_warned(tab)
   tab.reload()
   expect tab.texts(css(".finding")) == ["Tent, no balance point", "Cube, 30% toward blue"]
@@ -137,11 +126,11 @@ test "in either of two tabs, a change is saved or reported, and undoes no other"
     tab = tabs[if is_second { 1 } else { 0 }]
     var name: Text = "Guest {number}"
     match step {
-      :add_viewer => viewer_picker.add(tab, name)
+      :add_viewer => browsing.add_viewer(tab, name)
       :remove_viewer => {
-        viewer_picker.open_picker(tab)
+        open_picker(tab)
         name = tab.texts(css(".name"))[1..].last() else continue
-        viewer_picker.remove(tab, name)
+        browsing.remove_viewer(tab, name)
       }
       :fill | :make_room => {
         is_full = step == :fill
@@ -171,14 +160,13 @@ test "in either of two tabs, a change is saved or reported, and undoes no other"
 test "a tab that couldn't save shows what another saves, and its notice lasts until it can" {
   (tab, other) = (with_three_runs(), open("/results"))
   tab.set_storage_full(true)
-  viewer_picker.add(tab, "Jeff")
+  browsing.add_viewer(tab, "Jeff")
   tab.set_storage_full(false)
-  other.click("Delete run 2")
-  other.click("Delete")
+  delete_run(other, 2)
   expect tab.texts(css(".finding")) == ["Cube, 30% toward blue", "Cube, 10% toward blue"]
   wait(1m)
   expect is_warned(tab)
-  viewer_picker.add(tab, "Ann")
+  browsing.add_viewer(tab, "Ann")
   expect not is_warned(tab) and saved_names(tab) == ["Me", "Ann"]
 }
 
@@ -187,9 +175,9 @@ test "a viewer who couldn't be saved is saved with their next run, and so is any
   tab = open("/results")
   tab.set_storage_full(true)
   tab.store(:local, "history", "damaged")
-  viewer_picker.add(tab, "Jeff")
+  browsing.add_viewer(tab, "Jeff")
   tab.set_storage_full(false)
-  finish_a_run(tab, :tent)
+  measure_by_links(tab, :tent)
   tab.reload()
   expect tab.texts(css(".chosen, .finding")) == ["Jeff", "Tent, no balance point"]
   expect tab.stored_keys(:local).any(key => tab.stored(:local, key) == "damaged")
@@ -199,10 +187,10 @@ test "the run of a viewer who couldn't be saved doesn't go to one whom another t
   set_time_limit(120s)
   (tab, other) = (open("/"), open("/results"))
   tab.set_storage_full(true)
-  viewer_picker.add(tab, "Jeff")
+  browsing.add_viewer(tab, "Jeff")
   tab.click("Measure me on the cube")
   tab.set_storage_full(false)
-  viewer_picker.add(other, "Ann")
+  browsing.add_viewer(other, "Ann")
   hold(tab, "left", 82s)
   expect tab.is_visible("This run wasn’t kept")
   expect other.texts(css(".chosen, h1")) == ["Ann", "No results yet"]
@@ -212,7 +200,7 @@ test "deleting a run that couldn't be saved spares one that another tab saved un
   set_time_limit(120s)
   tab = open("/")
   tab.set_storage_full(true)
-  finish_a_run(tab, :star)
+  measure_by_links(tab, :star)
   tab.click("Dismiss")
   tab.set_storage_full(false)
   var history = History {}

@@ -1,10 +1,10 @@
 import test_tabs { BrowserTab, TestColor, css, open_blank_tab, role, wait }
+import ./browsing { caption, hold, open_after }
 import ./crossings { Gap, gaps_in }
 import ./drawing { draw_with_hint }
 import ./mesh { Edge, Vector }
 import ./reading { Hint, hinted_reading }
 import ./samples { answered, swaying }
-import ./viewer { caption, hold, open_after }
 
 with test_tabs
 
@@ -14,11 +14,7 @@ const switch = "Gaps at crossings"
 const thickness = 195.0
 
 // The cube's balance is 11% toward blue, which the other solids borrow.
-fn open_gallery() -> BrowserTab {
-  tab = open_after([(:cube, swaying(6000))], "/gallery")
-  tab.set_frame_rate(4)
-  tab
-}
+fn open_gallery() -> BrowserTab { open_after([(:cube, swaying(6000))], "/gallery") }
 
 fn look_closer(tab: BrowserTab, solid: Solid) -> Canvas {
   tab.click("Look closer at the {solid.name}")

@@ -1,6 +1,6 @@
 import test_tabs { css }
+import ./browsing { open_after }
 import ./samples { always_amber, balanced_at }
-import ./viewer { open_after }
 
 with test_tabs
 

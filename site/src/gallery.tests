@@ -1,6 +1,6 @@
 import test_tabs { BrowserTab, css, role, wait }
+import ./browsing { caption, delete_run, open, open_after, run_at, shows_cube_with }
 import ./samples { always_amber, balanced_at, swaying }
-import ./viewer { caption, open, open_after, run_at, shows_cube_with }
 
 with test_tabs
 
@@ -74,7 +74,6 @@ test "a run with a little more sway does, though it names no favorite" {
 test "a run that barely swayed can cost a solid its balance, and then another lends one" {
   set_time_limit(120s)
   tab = open_after([(:star, swaying(2000)), (:cube, swaying(4600))], "/gallery")
-  tab.set_frame_rate(4)
   expect caption(tab, :tent) == "A guess from your cube: 11% toward blue"
   tab.visit("/measure/cube")
   run_at(tab, 4100)
@@ -91,8 +90,7 @@ test "a clearer balance outweighs such a run, until it's deleted" {
     == ["Balanced at 11% toward blue, from 2 runs"]
       + List<Text>.filled(5, "A guess from your cube: 11% toward blue")
   tab.click("Results")
-  tab.click("Delete run 1")
-  tab.click("Delete")
+  delete_run(tab, 1)
   expect_no_balance(tab)
 }
 

@@ -1,5 +1,5 @@
 import test_tabs { BrowserTab, css, role, wait }
-import ./viewer { hold, open, ribbon }
+import ./browsing { hold, open, ribbon }
 import ./wall_clock { WallClock }
 
 with test_tabs

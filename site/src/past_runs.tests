@@ -1,6 +1,6 @@
 import test_tabs { BrowserTab, css, role, wait }
+import ./browsing { caption, delete_run, open, open_after, switch_of }
 import ./samples { always_amber, balanced_at, strong, swaying }
-import ./viewer { caption, open, open_after, switch_of }
 
 with test_tabs
 
@@ -25,11 +25,9 @@ test "a run is deleted only once that's confirmed" {
   tab.click("Delete run 1")
   tab.click("Cancel")
   expect tab.count(css(".finding")) == 2
-  tab.click("Delete run 1")
-  tab.click("Delete")
+  delete_run(tab, 1)
   expect tab.texts(css("h1")) == ["Amber stayed your favorite."]
-  tab.click("Delete run 2")
-  tab.click("Delete")
+  delete_run(tab, 2)
   tab.reload()
   expect tab.is_visible("No results yet")
 }
@@ -39,8 +37,7 @@ test "deleting a run keeps those before it and after it" {
     [(:tent, balanced_at(-20)), (:cube, always_amber()), (:star, balanced_at(30))],
     "/results",
   )
-  tab.click("Delete run 2")
-  tab.click("Delete")
+  delete_run(tab, 2)
   tab.reload()
   expect tab.texts(css(".finding")) == ["Star, 30% toward blue", "Tent, 20% toward amber"]
 }
@@ -87,12 +84,7 @@ test "a sixth run is too old to count, until a later one is switched off or dele
   expect tab.texts(css(".counting"))
     == List<Text>.filled(5, "Count this run") + ["Count this run Too old to count"]
   id = each(2, 6)
-  if each(true, false) {
-    tab.click(switch_of(id))
-  } else {
-    tab.click("Delete run {id}")
-    tab.click("Delete")
-  }
+  if each(true, false) { tab.click(switch_of(id)) } else { delete_run(tab, id) }
 
   expect not tab.is_visible("Too old to count")
   expect caption(tab, :cube) == "Balanced at 17% toward blue, from 5 runs"

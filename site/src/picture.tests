@@ -1,6 +1,6 @@
 import test_tabs { BrowserTab, TestColor, css, role, wait }
+import ./browsing { open, open_after }
 import ./samples { balanced_at }
-import ./viewer { open, open_after }
 
 with test_tabs
 

@@ -1,22 +1,15 @@
 import test_tabs { BrowserTab, css, wait }
-import ./samples { brief }
-import ./viewer { caption, hold, me_and_jeff, open, open_after, open_with, run_at, shows_cube_with }
+import ./browsing {
+  answer_four_trials, caption, hold, open, open_after, open_with, run_at, shows_cube_with,
+}
+import ./samples { brief, me_and_jeff }
 
 with test_tabs
-
-// Holds amber through hints of 0 and 25, blue at 50, and amber at 20. The rest is undecided. That
-// puts the balance halfway from 25 to 50, and the other trials tip it up to 38.
-fn finish_a_run(tab: BrowserTab) {
-  hold(tab, "left", 16s)
-  hold(tab, "right", 8s)
-  hold(tab, "left", 8s)
-  wait(50s)
-}
 
 test "a finished run is reported, and is still there after a reload" {
   set_time_limit(120s)
   tab = open("/measure/cube")
-  finish_a_run(tab)
+  answer_four_trials(tab)
   expect tab.address() == "/results?id=1"
   tab.reload()
   expect tab.texts(css("h1")) == ["You favor amber. A hint of 38% evens it out."]
@@ -108,7 +101,7 @@ test "a run is still reported if the browser can't save it" {
   set_time_limit(120s)
   tab = open("/measure/cube")
   tab.set_storage_full(true)
-  finish_a_run(tab)
+  answer_four_trials(tab)
   expect tab.texts(css("h1")) == ["You favor amber. A hint of 38% evens it out."]
 }
 

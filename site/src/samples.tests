@@ -1,7 +1,7 @@
-// Trials for the other tests to use.
+// Trials, runs and histories for the other tests to use.
 import ./reading { Hint }
 import ./run { Run }
-import ./sessions { WholeRun }
+import ./sessions { History, WholeRun }
 import ./trial { Span, Trial, trial_ms }
 
 // A trial that's amber and then blue for these many milliseconds, and undecided for the rest.
@@ -46,7 +46,7 @@ pub fn answered(amber_ms: fn(Int) -> Int) -> WholeRun {
   run.finished
 }
 
-// What `viewer.run_at` records.
+// What `browsing.run_at` records.
 pub fn swaying(ms: Int) -> WholeRun {
   answered(number => if number % 2 == 1 { ms } else { trial_ms - ms })
 }
@@ -68,3 +68,15 @@ pub fn brief(short_by: Int = 0) -> WholeRun {
 
   run.finished
 }
+
+// Run 1 is Me's, at 6,000. Run 2 is at 2,000, by Jeff, who is viewer 2 and is chosen.
+pub fn me_and_jeff() -> History {
+  var history = History {}
+  _ = history.add(1, :cube, Clock.now(), swaying(6000))
+  history.roster.add("Jeff")
+  _ = history.add(2, :cube, Clock.now(), swaying(2000))
+  history
+}
+
+// A run at 6,000 and the strong run, as the page saved them before it had viewers or switches.
+pub const before_viewers: [u8] = embed "before_viewers.json"

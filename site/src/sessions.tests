@@ -1,6 +1,5 @@
-import ./samples { always_amber, balanced_at }
+import ./samples { always_amber, balanced_at, before_viewers, me_and_jeff }
 import ./tuning { tunings_for }
-import ./viewer { me_and_jeff }
 
 fn two_runs() -> History {
   var history = History { last_id: 6 }
@@ -97,8 +96,6 @@ test "whichever two parts of the saved text are lost, no run goes to another vie
     }
   }
 }
-
-const before_viewers: [u8] = embed "before_viewers.json"
 
 test "what's left of a damaged history from before there were viewers goes to Me" {
   text = before_viewers.utf8_lossy().replace(`"hint":54`, `"hint":540`)

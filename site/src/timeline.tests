@@ -1,6 +1,6 @@
 import test_tabs { css }
+import ./browsing { open_after, ribbon }
 import ./samples { always_amber, balanced_at, strong, swaying }
-import ./viewer { open_after, ribbon }
 
 with test_tabs
 

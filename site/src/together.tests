@@ -1,12 +1,11 @@
-import test_tabs { BrowserTab, css, open_blank_tab, wait }
-import ./samples { always_amber, answered, balanced_at, brief, held, strong, swaying }
+import test_tabs { BrowserTab, css, wait }
+import ./browsing { caption, hold, open, open_after, run_at, switch_of }
+import ./samples {
+  always_amber, answered, balanced_at, before_viewers, brief, held, strong, swaying,
+}
 import ./sessions { WholeRun }
-import ./viewer { caption, hold, open, open_after, run_at, switch_of }
 
 with test_tabs
-
-// A run at 6,000 and the strong run, as the page saved them before it had viewers or switches.
-const before_viewers: [u8] = embed "before_viewers.json"
 
 fn headings(tab: BrowserTab) -> List<Text> { tab.texts(css(".together h2, .together h3")) }
 
@@ -47,9 +46,7 @@ test "a second run on a solid has its own report, and adds up with the first" {
 }
 
 test "runs that the earlier page saved add up in the same way" {
-  tab = open_blank_tab()
-  tab.store(:local, "history", before_viewers.utf8())
-  tab.visit("/results")
+  tab = open("/results", saved: before_viewers.utf8())
   expect_both_runs_to_count(tab)
 }
 

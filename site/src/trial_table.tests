@@ -1,5 +1,5 @@
 import test_tabs { css, wait }
-import ./viewer { hold, open }
+import ./browsing { hold, open }
 
 with test_tabs
 

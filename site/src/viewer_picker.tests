@@ -1,45 +1,19 @@
 import test_tabs { BrowserTab, css, role }
-import ./samples { swaying }
-import ./viewer { caption, hold, me_and_jeff, open, open_after, open_with, run_at }
+import ./browsing {
+  add_viewer, caption, choose_viewer, hold, open, open_after, open_picker, open_with, remove_viewer,
+  rename_viewer, run_at,
+}
+import ./samples { me_and_jeff, swaying }
 
 with test_tabs
 
 fn chosen(tab: BrowserTab) -> Text { tab.texts(css(".chosen")).join(", ") }
 
-pub fn open_picker(tab: BrowserTab) {
-  if tab.count(css(".viewers")) == 0 { tab.click(css(".chosen")) }
-}
-
-pub fn add(tab: BrowserTab, name: Str) {
-  open_picker(tab)
-  tab.type("New viewer’s name", name)
-  tab.click("Add viewer")
-}
-
-pub fn choose(tab: BrowserTab, name: Str) {
-  open_picker(tab)
-  tab.click(css(".name", text: name))
-}
-
-fn rename(tab: BrowserTab, from: Str, to: Str) {
-  open_picker(tab)
-  tab.click("Rename {from}")
-  tab.type("New name for {from}", to)
-  tab.press("enter")
-}
-
-pub fn remove(tab: BrowserTab, name: Str, answer: Str = "Remove") {
-  open_picker(tab)
-  tab.click("Remove {name}")
-  tab.click(answer)
-}
-
 test "a new viewer is chosen, starts with nothing, and keeps their runs apart" {
   set_time_limit(120s)
   tab = open_after([(:cube, swaying(6000))], "/")
-  tab.set_frame_rate(4)
   expect chosen(tab) == "Me"
-  add(tab, " Jeff ")
+  add_viewer(tab, " Jeff ")
   tab.click("Results")
   expect chosen(tab) == "Jeff" and tab.is_visible("No results yet")
   tab.click("Gallery")
@@ -49,7 +23,7 @@ test "a new viewer is chosen, starts with nothing, and keeps their runs apart" {
   tab.reload()
   expect chosen(tab) == "Jeff" and tab.texts(css(".finding")) == ["Cube, 11% toward amber"]
   expect caption(tab, :cube) == "Balanced at 11% toward amber"
-  choose(tab, "Me")
+  choose_viewer(tab, "Me")
   expect tab.texts(css(".caption"))[0] == "Balanced at 11% toward blue"
 }
 
@@ -74,12 +48,12 @@ test "a name that won't do is refused, with the reason" {
     ("  ", "A name can’t be blank."),
     ("abcdefghijklmnopqrstu", "A name can have at most 20 characters."),
   ] {
-    add(tab, name)
+    add_viewer(tab, name)
     expect tab.texts(role(:alert)) == [reason]
   }
 
   tab.click("Close")
-  rename(tab, "Me", "JEFF")
+  rename_viewer(tab, "Me", "JEFF")
   expect tab.texts(role(:alert)) == [taken]
   tab.click("Cancel")
   expect tab.texts(css(".name")) == ["Me", "Jeff"]
@@ -87,15 +61,15 @@ test "a name that won't do is refused, with the reason" {
 
 test "a viewer's runs outlast a new name, and go when they're removed" {
   tab = open_with(me_and_jeff(), "/results")
-  rename(tab, "Jeff", "JEFF")
-  remove(tab, "JEFF", answer: "Cancel")
+  rename_viewer(tab, "Jeff", "JEFF")
+  remove_viewer(tab, "JEFF", answer: "Cancel")
   tab.reload()
   expect chosen(tab) == "JEFF" and tab.texts(css(".finding")) == ["Cube, 11% toward amber"]
-  remove(tab, "JEFF")
+  remove_viewer(tab, "JEFF")
   expect tab.texts(css(".name")) == ["Me"] and tab.is_disabled("Remove Me")
   tab.reload()
   expect chosen(tab) == "Me" and tab.texts(css(".finding")) == ["Cube, 11% toward blue"]
-  add(tab, "Jeff")
+  add_viewer(tab, "Jeff")
   expect tab.is_visible("No results yet")
   tab.visit("/results?id=2")
   expect tab.is_visible("That run isn’t in this browser")
@@ -104,10 +78,10 @@ test "a viewer's runs outlast a new name, and go when they're removed" {
 test "a run stays with its viewer, whatever another tab chooses or calls them" {
   set_time_limit(120s)
   other = open("/results")
-  add(other, "Jeff")
+  add_viewer(other, "Jeff")
   tab = open("/measure/cube")
-  choose(other, "Me")
-  rename(other, "Jeff", "Geoff")
+  choose_viewer(other, "Me")
+  rename_viewer(other, "Jeff", "Geoff")
   other.click("Close")
   expect tab.texts(css(".whose")) == ["Geoff"]
   run_at(tab, 2000)
@@ -119,15 +93,15 @@ test "a run stays with its viewer, whatever another tab chooses or calls them" {
 test "a run isn't kept if its viewer is removed, even if another takes their name" {
   set_time_limit(120s)
   other = open("/results")
-  add(other, "Jeff")
+  add_viewer(other, "Jeff")
   tab = open("/measure/cube")
   hold(tab, "left", 2s)
-  remove(other, "Jeff")
-  add(other, "Jeff")
+  remove_viewer(other, "Jeff")
+  add_viewer(other, "Jeff")
   expect tab.is_visible("This run won’t be kept")
   hold(tab, "left", 80s)
   expect tab.texts(css("h1")) == ["This run wasn’t kept"] and other.is_visible("No results yet")
-  choose(other, "Me")
+  choose_viewer(other, "Me")
   expect other.is_visible("No results yet")
   tab.click("Measure again")
   expect tab.is_visible("Measure me on the cube") and tab.browser_messages() == []
@@ -137,7 +111,7 @@ test "two tabs can't remove the last two viewers between them" {
   first = open_with(me_and_jeff(), "/results")
   open_picker(first)
   first.click("Remove Jeff")
-  remove(open("/gallery"), "Me")
+  remove_viewer(open("/gallery"), "Me")
   first.click("Remove")
   first.reload()
   expect chosen(first) == "Jeff" and first.texts(css(".finding")) == ["Cube, 11% toward amber"]

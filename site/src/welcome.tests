@@ -1,10 +1,10 @@
-import test_tabs { BrowserTab, TestColor, css, open_tab, role, wait }
-import ./viewer { shows_cube_with }
+import test_tabs { BrowserTab, TestColor, css, role, wait }
+import ./browsing { open, shows_cube_with }
 
 with test_tabs
 
 test "the cube's amber face is on the left, and its blue face on the right" {
-  tab = open_tab("/")
+  tab = open("/")
   cube = role(:img, "A wire cube")
   side = tab.bounding_box(cube).width
   left = tab.color_at(cube, 0.25 * side, 0.6 * side)
@@ -13,7 +13,7 @@ test "the cube's amber face is on the left, and its blue face on the right" {
 }
 
 test "choosing a solid changes the picture and what will be measured" {
-  tab = open_tab("/")
+  tab = open("/")
   side = tab.bounding_box(role(:img, "A wire cube")).width
   expect tab.color_at(role(:img, "A wire cube"), 0.16 * side, 0.7 * side).a == 255
   tab.click("Star")
@@ -27,7 +27,7 @@ fn revealed(tab: BrowserTab) -> Text? {
 }
 
 test "one key reveals its reading, and both or neither reveal nothing" {
-  tab = open_tab("/")
+  tab = open("/")
   tab.key_down("left")
   expect revealed(tab) == "With amber in front"
   tab.key_down("j")
@@ -40,7 +40,7 @@ test "one key reveals its reading, and both or neither reveal nothing" {
 
 test "a key's own picture, and what it reveals, have that key's face in front" {
   (key, face) = each(("left", "amber"), ("right", "blue"))
-  tab = open_tab("/")
+  tab = open("/")
   tab.key_down(key)
   wait(1s)
   for canvas in [css(".key.{face} canvas"), css(".reveal.shown canvas")] {
@@ -51,7 +51,7 @@ test "a key's own picture, and what it reveals, have that key's face in front" {
 }
 
 test "a reading stays held until the last of its keys is let go" {
-  tab = open_tab("/")
+  tab = open("/")
   tab.key_down("left")
   tab.key_down("f")
   tab.key_up("left")
@@ -59,7 +59,7 @@ test "a reading stays held until the last of its keys is let go" {
 }
 
 test "Space holds the button that has the focus" {
-  tab = open_tab("/")
+  tab = open("/")
   tab.focus("Blue is nearer")
   tab.key_down("space")
   expect revealed(tab) == "With blue in front"
@@ -69,7 +69,7 @@ test "Space holds the button that has the focus" {
 }
 
 test "a pointer that's lifted somewhere else still lets go" {
-  tab = open_tab("/")
+  tab = open("/")
   tab.hover("Blue is nearer")
   tab.pointer_down()
   tab.point_at(css("h1"), 5.0, 5.0)
@@ -79,7 +79,7 @@ test "a pointer that's lifted somewhere else still lets go" {
 }
 
 test "two fingers are followed apart, and an interrupted touch lets go" {
-  tab = open_tab("/")
+  tab = open("/")
   tab.finger_down("Amber is nearer", 20.0, 20.0)
   tab.finger_down("Blue is nearer", 20.0, 20.0, finger: 2)
   tab.finger_up()
@@ -89,7 +89,7 @@ test "two fingers are followed apart, and an interrupted touch lets go" {
 }
 
 test "where an amber wire crosses a blue one, neither covers the other" {
-  tab = open_tab("/")
+  tab = open("/")
   cube = role(:img, "A wire cube")
   side = tab.bounding_box(cube).width
   for (x, y) in [(0.377, 0.33), (0.623, 0.67)] {
@@ -109,7 +109,7 @@ fn is_same_upside_down(tab: BrowserTab, canvas: Str) -> Bool {
 }
 
 test "the first screen's cube has no hint, and neither face is drawn larger" {
-  tab = open_tab("/")
+  tab = open("/")
   cube = role(:img, "A wire cube")
   expect shows_cube_with(tab, cube, 0) and is_same_upside_down(tab, cube)
 }
@@ -125,7 +125,7 @@ fn lightness(color: TestColor) -> F64 {
 fn linear(channel: Int) -> F64 { ((F64(channel) / 255.0 + 0.055) / 1.055).pow(2.4) }
 
 test "with no hint, an amber wire and a blue one are equally light" {
-  tab = open_tab("/")
+  tab = open("/")
   cube = role(:img, "A wire cube")
   side = tab.bounding_box(cube).width
   amber = tab.color_at(cube, 0.623 * side, 0.5 * side)

@@ -1,15 +1,23 @@
 // Steps that the page tests share.
 import json
-import test_tabs { BrowserTab, css, open_blank_tab, open_tab, wait }
-import ./samples { swaying }
+import test_tabs { BrowserTab, css, open_blank_tab, wait }
 import ./sessions { History, WholeRun }
 import ./solids { Solid }
 
 // Few frames make a test quick, and show that the timing doesn't depend on them.
-pub fn open(address: Str) -> BrowserTab {
-  tab = open_tab(address)
-  tab.set_frame_rate(4)
+const frames_per_second = 4
+
+// With `saved`, the browser's storage has that text before the page loads.
+pub fn open(address: Str, saved: Str? = none) -> BrowserTab {
+  tab = open_blank_tab()
+  if saved is some(text) { tab.store(:local, "history", text) }
+  tab.visit(address)
+  tab.set_frame_rate(frames_per_second)
   tab
+}
+
+pub fn open_with(history: History, address: Str) -> BrowserTab {
+  open(address, saved: json.encode(history))
 }
 
 // Opens the page in a browser that has saved these runs, oldest first.
@@ -17,22 +25,6 @@ pub fn open_after(runs: [(Solid, WholeRun)], address: Str) -> BrowserTab {
   var history = History {}
   for (solid, trials) in runs { _ = history.add(1, solid, Clock.now(), trials) }
   open_with(history, address)
-}
-
-// Run 1 is Me's, at 6,000. Run 2 is at 2,000, by Jeff, who is viewer 2 and is chosen.
-pub fn me_and_jeff() -> History {
-  var history = History {}
-  _ = history.add(1, :cube, Clock.now(), swaying(6000))
-  history.roster.add("Jeff")
-  _ = history.add(2, :cube, Clock.now(), swaying(2000))
-  history
-}
-
-pub fn open_with(history: History, address: Str) -> BrowserTab {
-  tab = open_blank_tab()
-  tab.store(:local, "history", json.encode(history))
-  tab.visit(address)
-  tab
 }
 
 pub fn hold(tab: BrowserTab, key: Str, time: Duration) {
@@ -51,6 +43,15 @@ pub fn run_at(tab: BrowserTab, ms: Int) {
   }
 
   wait(2s)
+}
+
+// Holds amber through hints of 0 and 25, blue at 50, and amber at 20. The rest is undecided. That
+// puts the balance halfway from 25 to 50, and the other trials tip it up to 38.
+pub fn answer_four_trials(tab: BrowserTab) {
+  hold(tab, "left", 16s)
+  hold(tab, "right", 8s)
+  hold(tab, "left", 8s)
+  wait(50s)
 }
 
 // Goes to the gallery, and reads what it says of a solid.
@@ -82,4 +83,37 @@ pub fn ribbon(tab: BrowserTab, inside: Str = ".progress") -> List<Text> {
     (answer, _) = (tab.attribute(piece, "class") else "").cut(' ')
     "{answer} {(80.0 * tab.bounding_box(piece).width / whole).to_fixed(1)}"
   })
+}
+
+pub fn delete_run(tab: BrowserTab, id: Int) {
+  tab.click("Delete run {id}")
+  tab.click("Delete")
+}
+
+pub fn open_picker(tab: BrowserTab) {
+  if tab.count(css(".viewers")) == 0 { tab.click(css(".chosen")) }
+}
+
+pub fn add_viewer(tab: BrowserTab, name: Str) {
+  open_picker(tab)
+  tab.type("New viewer’s name", name)
+  tab.click("Add viewer")
+}
+
+pub fn choose_viewer(tab: BrowserTab, name: Str) {
+  open_picker(tab)
+  tab.click(css(".name", text: name))
+}
+
+pub fn rename_viewer(tab: BrowserTab, from: Str, to: Str) {
+  open_picker(tab)
+  tab.click("Rename {from}")
+  tab.type("New name for {from}", to)
+  tab.press("enter")
+}
+
+pub fn remove_viewer(tab: BrowserTab, name: Str, answer: Str = "Remove") {
+  open_picker(tab)
+  tab.click("Remove {name}")
+  tab.click(answer)
 }
