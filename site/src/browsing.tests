@@ -62,19 +62,6 @@ pub fn caption(tab: BrowserTab, solid: Solid) -> Text {
 
 pub fn switch_of(run_id: Int) -> Text { css("li:has(#run-{run_id}) [role=switch]") }
 
-// Whether a canvas has a cube with this hint, to within a few points. It looks for the top right
-// corner of the amber face, which is at (0.266, -0.279, 0.923) radii, and goes by its brightness
-// there.
-pub fn shows_cube_with(tab: BrowserTab, canvas: Str, hint: Int) -> Bool {
-  lift = -0.923 * F64(hint) / 100.0
-  half = tab.bounding_box(canvas).width / 2.0
-  reach = half / 1.08 * 4.0 / (4.0 - lift)
-  color = tab.color_at(canvas, half + 0.266 * reach, half - 0.279 * reach)
-
-  // This amber's red is 209 at a lightness of 0.7, and rises by about 3.9 for each hundredth.
-  F64(color.r).is_near(min(209.0 + 390.0 * 0.3 * lift, 255.0), 6.0)
-}
-
 // Each piece of a ribbon, with how many seconds its width stands for.
 pub fn ribbon(tab: BrowserTab, inside: Str = ".progress") -> List<Text> {
   whole = tab.bounding_box(css("{inside} .ribbon")).width

@@ -3,6 +3,7 @@ import ./browsing { caption, hold, open_after }
 import ./crossings { Gap, gaps_in }
 import ./drawing { draw_with_hint }
 import ./mesh { Edge, Vector }
+import ./pixels { Canvas, distance_to_wire, points_of }
 import ./reading { Hint, hinted_reading }
 import ./samples { answered, swaying }
 
@@ -22,30 +23,8 @@ fn look_closer(tab: BrowserTab, solid: Solid) -> Canvas {
   Canvas(tab, role(:img, "The {solid.name}, close up"), solid)
 }
 
-type Canvas { tab: BrowserTab, target: Text, solid: Solid, side: F64 }
-
-fn Canvas.new(tab: BrowserTab, target: Str, solid: Solid) -> Canvas {
-  Canvas { tab, target, solid, side: tab.bounding_box(target).width }
-}
-
-fn Canvas.color_at(self, point: Vector) -> TestColor {
-  pixel = point * (@side / 21_600.0)
-  @tab.color_at(@target, @side / 2.0 + pixel.x, @side / 2.0 + pixel.y)
-}
-
 // The dimmest wire is brighter than this, and the faces' tints aren't.
 fn is_wire(color: TestColor) -> Bool { color.a > 200 and max(color.r, color.b) > 70 }
-
-fn points_of(solid: Solid, hint: Hint, spin: F64 = 0.0) -> List<Vector> {
-  draw_with_hint(solid.corners(spin: spin), hint)
-    .map(dot => Vector { x: F64(dot.x), y: F64(dot.y), z: 0.0 })
-}
-
-fn distance_to_wire(point: Vector, edge: Edge, points: [Vector]) -> F64 {
-  (along, offset) = (points[edge.to] - points[edge.from], point - points[edge.from])
-  share = (along.x * offset.x + along.y * offset.y) / along.length().powi(2)
-  (offset - along * share.clamp(0.0, 1.0)).length()
-}
 
 // Such as "amber 0-1", by its color and its corners.
 fn name_of(edge: Edge) -> Text { "{edge.mark?.name else "gray"} {edge.from}-{edge.to}" }

@@ -1,5 +1,6 @@
 import test_tabs { BrowserTab, css, role, wait }
-import ./browsing { caption, delete_run, open, open_after, run_at, shows_cube_with }
+import ./browsing { caption, delete_run, open, open_after, run_at }
+import ./pixels { row_of_pixels, shows_cube_with }
 import ./samples { always_amber, balanced_at, swaying }
 
 with test_tabs
@@ -124,11 +125,10 @@ test "a hint that's slid back to nothing leaves the same pixels, whichever side 
   close_up = role(:img, "The cube, close up")
   tab.click("Look closer at the cube")
   wait(1s)
-  side = tab.bounding_box(close_up).width
   rows = ["-100", "100"].map(start => {
     tab.type("Hint", start)
     tab.type("Hint", "0")
-    List.filled_by(100, i => tab.color_at(close_up, side * F64(i) / 100.0, side * 0.36))
+    row_of_pixels(tab, close_up)
   })
 
   expect rows[0] == rows[1] and rows[0].any(color => color.r > 150)

@@ -1,5 +1,6 @@
 import test_tabs { BrowserTab, css, role, wait }
-import ./browsing { hold, open, open_with, ribbon, shows_cube_with }
+import ./browsing { hold, open, open_with, ribbon }
+import ./pixels { shows_cube_with }
 import ./samples { me_and_jeff }
 
 with test_tabs

@@ -1,18 +1,9 @@
-import test_tabs { BrowserTab, TestColor, css, role, wait }
+import test_tabs { css, role, wait }
 import ./browsing { open, open_after }
+import ./pixels { row_of_pixels, shows }
 import ./samples { balanced_at }
 
 with test_tabs
-
-// Whether a canvas has a wire at each of a solid's corners.
-fn shows(tab: BrowserTab, canvas: Str, solid: Solid, hint: Hint) -> Bool {
-  half = tab.bounding_box(canvas).width / 2.0
-  scale = half / 10_800.0
-  draw_with_hint(solid.corners(), hint).all(dot => {
-    color = tab.color_at(canvas, half + scale * F64(dot.x), half + scale * F64(dot.y))
-    max(color.r, color.b) > 90
-  })
-}
 
 test "a run is made on the solid that was chosen" {
   solid = each(Solid.all)
@@ -31,11 +22,6 @@ test "the results, the gallery and a close-up each draw the solid that they name
   tab.click("Look closer at the tent")
   wait(1s)
   expect shows(tab, role(:img, "The tent, close up"), :tent, 20)
-}
-
-fn row_of_pixels(tab: BrowserTab, canvas: Str) -> List<TestColor> {
-  side = tab.bounding_box(canvas).width
-  List.filled_by(100, i => tab.color_at(canvas, side * F64(i) / 100.0, side * 0.36))
 }
 
 test "in a trial with no hint, the picture is the same whichever key is held" {

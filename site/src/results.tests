@@ -1,7 +1,6 @@
 import test_tabs { BrowserTab, css, wait }
-import ./browsing {
-  answer_four_trials, caption, hold, open, open_after, open_with, run_at, shows_cube_with,
-}
+import ./browsing { answer_four_trials, caption, hold, open, open_after, open_with, run_at }
+import ./pixels { shows_cube_with }
 import ./samples { brief, me_and_jeff }
 
 with test_tabs

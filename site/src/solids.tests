@@ -1,3 +1,4 @@
+import ./pixels { distance_to_wire }
 import ./reading { Reading }
 
 test "each solid has the corners, edges and faces that it should" {
@@ -52,13 +53,7 @@ test "at rest, no corner lies on an edge that it doesn't belong to" (solid: Soli
   for edge in solid.mesh().edges {
     for i, point in points {
       if i == edge.from or i == edge.to { continue }
-      expect distance_to_line(point, points[edge.from], points[edge.to]) > 500.0
+      expect distance_to_wire(point, edge, points) > 500.0
     }
   }
-}
-
-fn distance_to_line(point: Vector, from: Vector, to: Vector) -> F64 {
-  (along, offset) = (to - from, point - from)
-  share = (along.x * offset.x + along.y * offset.y) / along.length().powi(2)
-  (offset - along * share.clamp(0.0, 1.0)).length()
 }

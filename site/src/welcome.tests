@@ -1,5 +1,6 @@
 import test_tabs { BrowserTab, TestColor, css, role, wait }
-import ./browsing { open, shows_cube_with }
+import ./browsing { open }
+import ./pixels { shows_cube_with }
 
 with test_tabs
 
