@@ -1,6 +1,6 @@
 // Steps that the page tests share.
 import json
-import test_tabs { BrowserTab, css, open_blank_tab, wait }
+import test_tabs { BrowserTab, css, open_blank_tab, role, wait }
 import ./sessions { History, WholeRun }
 import ./solids { Solid }
 
@@ -103,4 +103,34 @@ pub fn remove_viewer(tab: BrowserTab, name: Str, answer: Str = "Remove") {
   open_picker(tab)
   tab.click("Remove {name}")
   tab.click(answer)
+}
+
+// What's down when a run is interrupted, and the answer that it gives.
+pub table Held | answer: Str {
+  key      | "amber"
+  finger   | "amber"
+  nothing  | "undecided"
+}
+
+// Interrupts a run two seconds in. A key or a finger that's down never comes up, since the page
+// wouldn't have heard it.
+pub fn expect_answer_to_end(held: Held, interruption: fn(BrowserTab)) {
+  tab = open("/")
+  tab.set_allowed(:dialogs, false)
+  tab.click("Measure me on the cube")
+  match held {
+    :key => tab.key_down("left")
+    :finger => tab.finger_down("Amber is nearer", 20.0, 20.0, finger: 2)
+    :nothing => tab.press("left")
+  }
+
+  wait(2s)
+  interruption(tab)
+  wait(2s)
+  expect tab.is_visible("Paused")
+  tab.click(role(:img, "A wire cube"))
+  hold(tab, "right", 1s)
+  wait(500ms)
+  tab.press("escape")
+  expect ribbon(tab) == ["{held.answer} 2.0", "blue 1.0", "undecided 0.5"]
 }

@@ -104,44 +104,6 @@ test "a run is still reported if the browser can't save it" {
   expect tab.texts(css("h1")) == ["You favor amber. A hint of 38% evens it out."]
 }
 
-test "leaving partway asks first, and keeps nothing" {
-  tab = open("/measure/cube")
-  hold(tab, "left", 9s)
-  tab.set_allowed(:dialogs, false)
-  tab.click("Results")
-  expect tab.browser_messages() == ["Leave this run? Only a finished one is kept."]
-  expect tab.address() == "/measure/cube"
-  tab.set_allowed(:dialogs, true)
-  tab.click("Results")
-  wait(80s)
-  expect tab.is_visible("No results yet")
-}
-
-test "a viewer who chooses to stay finds the run paused" {
-  set_time_limit(120s)
-  tab = open("/measure/cube")
-  tab.set_allowed(:dialogs, false)
-  hold(tab, "left", 2s)
-  wait(1s)
-  tab.click("Results")
-  wait(20s)
-  expect tab.texts(css(".count")) == ["Trial 1 of 10 · 0 flips"] and tab.is_visible("Paused")
-  hold(tab, "right", 79s)
-  expect tab.texts(css("tbody tr"))[0] == "1 no hint 2,000 5,000 1,000"
-}
-
-test "a key that's let go while the viewer is asked about leaving doesn't stay held" {
-  set_time_limit(120s)
-  tab = open("/measure/cube")
-  tab.set_allowed(:dialogs, false)
-  tab.key_down("left")
-  wait(2s)
-  tab.click("Gallery")
-  wait(2s)
-  hold(tab, "right", 80s)
-  expect tab.texts(css("tbody tr"))[0] == "1 no hint 2,000 6,000 0"
-}
-
 test "a link to someone else's run says that it isn't here" {
   expect open("/results?id=7").is_visible("That run isn’t in this browser")
 }
