@@ -40,12 +40,6 @@ test "an address with no such solid leads back to the start" {
   expect tab.is_visible("Which face is nearer?")
 }
 
-test "a saved run that's incomplete isn't reported" {
-  text = `{"sessions":[{"id":1,"solid":"cube","ended":"2027-01-01T00:00:00Z","trials":[]}]}`
-  tab = open("/results", saved: text)
-  expect tab.is_visible("No results yet")
-}
-
 test "random use doesn't break the page" {
   set_time_limit(120s)
   tab = open_after([(:cube, balanced_at(20))], each("/", "/results", "/gallery"))

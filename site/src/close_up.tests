@@ -1,13 +1,43 @@
 import test_tabs { BrowserTab, TestColor, css, open_blank_tab, role, wait }
-import ./browsing { caption, hold, open_after }
+import ./browsing { caption, hold, open, open_after }
 import ./crossings { Gap, gaps_in }
 import ./drawing { draw_with_hint }
 import ./mesh { Edge, Vector }
-import ./pixels { Canvas, distance_to_wire, points_of }
+import ./pixels { Canvas, distance_to_wire, points_of, row_of_pixels, shows_cube_with }
 import ./reading { Hint, hinted_reading }
-import ./samples { answered, swaying }
+import ./samples { answered, balanced_at, swaying }
 
 with test_tabs
+
+test "a close-up's slider changes its own drawing, and not the balance" {
+  tab = open_after([(:cube, balanced_at(40))], "/gallery")
+  close_up = role(:img, "The cube, close up")
+  tab.click("Look closer at the cube")
+  wait(1s)
+  expect shows_cube_with(tab, close_up, 40)
+  tab.type("Hint", "-20")
+  expect tab.is_visible("Cube, 20% toward amber") and tab.has_text(role(:dialog), "1.0 m away")
+  expect shows_cube_with(tab, close_up, -20)
+  tab.click("Reset")
+  expect tab.value("Hint") == "40"
+  tab.type("Hint", "90")
+  tab.press("escape")
+  expect shows_cube_with(tab, role(:img, "A wire cube"), 40)
+}
+
+test "a hint that's slid back to nothing leaves the same pixels, whichever side it came from" {
+  tab = open("/gallery")
+  close_up = role(:img, "The cube, close up")
+  tab.click("Look closer at the cube")
+  wait(1s)
+  rows = ["-100", "100"].map(start => {
+    tab.type("Hint", start)
+    tab.type("Hint", "0")
+    row_of_pixels(tab, close_up)
+  })
+
+  expect rows[0] == rows[1] and rows[0].any(color => color.r > 150)
+}
 
 const switch = "Gaps at crossings"
 

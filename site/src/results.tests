@@ -96,14 +96,6 @@ test "a saved run needs 30 seconds of answers, to the millisecond" {
   expect tab.texts(css("h1")) == [headline]
 }
 
-test "a run is still reported if the browser can't save it" {
-  set_time_limit(120s)
-  tab = open("/measure/cube")
-  tab.set_storage_full(true)
-  answer_four_trials(tab)
-  expect tab.texts(css("h1")) == ["You favor amber. A hint of 38% evens it out."]
-}
-
 test "a link to someone else's run says that it isn't here" {
   expect open("/results?id=7").is_visible("That run isn’t in this browser")
 }

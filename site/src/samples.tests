@@ -80,3 +80,11 @@ pub fn me_and_jeff() -> History {
 
 // A run at 6,000 and the strong run, as the page saved them before it had viewers or switches.
 pub const before_viewers: [u8] = embed "before_viewers.json"
+
+// Me has runs 7 and 8.
+pub fn two_runs() -> History {
+  var history = History { last_id: 6 }
+  _ = history.add(1, :cube, Clock.now(), balanced_at(20))
+  _ = history.add(1, :star, Clock.now(), always_amber())
+  history
+}

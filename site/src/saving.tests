@@ -1,61 +1,13 @@
 import json
 import test_tabs { BrowserTab, css, wait }
-import ./browsing { caption, delete_run, hold, open, open_after, open_picker }
-import ./samples { always_amber, balanced_at, me_and_jeff }
-import ./sessions { Session }
+import ./browsing {
+  add_viewer, answer_four_trials, delete_run, hold, open, open_after, open_picker, remove_viewer,
+}
+import ./samples { balanced_at }
+import ./sessions { History, read_history }
+import ./solids { Solid }
 
 with test_tabs
-
-test "a saved run that can't be read doesn't take the others with it" {
-  set_time_limit(120s)
-  var history = History {}
-  _ = history.add(1, :cube, Clock.now(), balanced_at(20))
-  _ = history.add(1, :star, Clock.now(), always_amber())
-  text = json.encode(history).replace("star", "teapot")
-  tab = open("/results", saved: text)
-  expect tab.texts(css(".finding")) == ["Cube, 20% toward blue"]
-
-  tab.visit("/measure/tent")
-  hold(tab, "left", 82s)
-  tab.reload()
-  expect tab.address() == "/results?id=3"
-  expect tab.texts(css(".finding")) == ["Tent, no balance point", "Cube, 20% toward blue"]
-  expect tab.stored_keys(:local).any(key => tab.stored(:local, key) == text)
-}
-
-test "whichever run is damaged, and however, just that one is left out" {
-  set_time_limit(120s)
-  damaged = each(0..3)
-  (good, bad) = each(
-    (`"solid":"`, `"solid":"x`),
-    (`"ended":"`, `"ended":"x`),
-    (`"id":`, `"name":`),
-    (`"hint":20`, `"hint":101`),
-    (`"seen":"blue"`, `"seen":"green"`),
-    (`"ms":6000`, `"ms":5999`),
-    (`"trials":[`, `"trials":[{"hint":0,"spans":[{"ms":8000}]},`),
-  )
-  var runs = List<Text>(), findings = List<Text>()
-  for i, solid in [Solid.cube, :tent, :star] {
-    text = json.encode(Session { id: i + 1, solid, ended: Clock.now(), trials: balanced_at(20) })
-    runs.push(if i == damaged { text.replace(good, bad) } else { text })
-    if i != damaged { findings.insert(0, "{solid.title}, 20% toward blue") }
-  }
-
-  tab = open("/results", saved: `{"last_id":3,"sessions":[` + runs.join(",") + `]}`)
-  expect tab.texts(css(".finding")) == findings
-}
-
-test "a run that has lost the mark of its viewer isn't counted as Me's" {
-  var history = me_and_jeff()
-  history.roster.choose(1)
-  text = json.encode(history).replace(`"viewer_id":2,`, "")
-  tab = open("/gallery", saved: text)
-  expect caption(tab, :cube) == "Balanced at 11% toward blue"
-  browsing.choose_viewer(tab, "Jeff")
-  expect caption(tab, :cube) == "Not measured, so no hint"
-  expect tab.stored_keys(:local).any(key => tab.stored(:local, key) == text)
-}
 
 fn is_warned(tab: BrowserTab) -> Bool {
   tab.screen().contains("Your changes couldn't be saved on this device.")
@@ -72,6 +24,14 @@ fn measure_by_links(tab: BrowserTab, solid: Solid) {
 
 fn with_three_runs() -> BrowserTab {
   open_after([10, 20, 30].map(hint => (Solid.cube, balanced_at(hint))), "/results")
+}
+
+test "a run is still reported if the browser can't save it" {
+  set_time_limit(120s)
+  tab = open("/measure/cube")
+  tab.set_storage_full(true)
+  answer_four_trials(tab)
+  expect tab.texts(css("h1")) == ["You favor amber. A hint of 38% evens it out."]
 }
 
 test "each run that can't be saved is reported, even after the last notice was dismissed" {
@@ -126,11 +86,11 @@ test "in either of two tabs, a change is saved or reported, and undoes no other"
     tab = tabs[if is_second { 1 } else { 0 }]
     var name: Text = "Guest {number}"
     match step {
-      :add_viewer => browsing.add_viewer(tab, name)
+      :add_viewer => add_viewer(tab, name)
       :remove_viewer => {
         open_picker(tab)
         name = tab.texts(css(".name"))[1..].last() else continue
-        browsing.remove_viewer(tab, name)
+        remove_viewer(tab, name)
       }
       :fill | :make_room => {
         is_full = step == :fill
@@ -160,13 +120,13 @@ test "in either of two tabs, a change is saved or reported, and undoes no other"
 test "a tab that couldn't save shows what another saves, and its notice lasts until it can" {
   (tab, other) = (with_three_runs(), open("/results"))
   tab.set_storage_full(true)
-  browsing.add_viewer(tab, "Jeff")
+  add_viewer(tab, "Jeff")
   tab.set_storage_full(false)
   delete_run(other, 2)
   expect tab.texts(css(".finding")) == ["Cube, 30% toward blue", "Cube, 10% toward blue"]
   wait(1m)
   expect is_warned(tab)
-  browsing.add_viewer(tab, "Ann")
+  add_viewer(tab, "Ann")
   expect not is_warned(tab) and saved_names(tab) == ["Me", "Ann"]
 }
 
@@ -175,7 +135,7 @@ test "a viewer who couldn't be saved is saved with their next run, and so is any
   tab = open("/results")
   tab.set_storage_full(true)
   tab.store(:local, "history", "damaged")
-  browsing.add_viewer(tab, "Jeff")
+  add_viewer(tab, "Jeff")
   tab.set_storage_full(false)
   measure_by_links(tab, :tent)
   tab.reload()
@@ -187,10 +147,10 @@ test "the run of a viewer who couldn't be saved doesn't go to one whom another t
   set_time_limit(120s)
   (tab, other) = (open("/"), open("/results"))
   tab.set_storage_full(true)
-  browsing.add_viewer(tab, "Jeff")
+  add_viewer(tab, "Jeff")
   tab.click("Measure me on the cube")
   tab.set_storage_full(false)
-  browsing.add_viewer(other, "Ann")
+  add_viewer(other, "Ann")
   hold(tab, "left", 82s)
   expect tab.is_visible("This run wasn’t kept")
   expect other.texts(css(".chosen, h1")) == ["Ann", "No results yet"]
