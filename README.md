@@ -65,7 +65,7 @@ A balance point also needs at least 30 seconds of amber and blue together, over 
 
 A balance point is an estimate, and hasn't been checked on people. Nothing corrects for your reaction time, or for the half second in which each trial glides to its hint.
 
-How close it comes depends mostly on how strongly hints sway you, and on how many runs count. `run.tests` gives each of these made-up viewers 600 tries, with true balances from 70% toward amber to 80% toward blue. *Sway* is how many points of hint make them hold a reading 2.7 times as long. The figures are for **one / three / five** runs in a try.
+How close it comes depends mostly on how strongly hints sway you, and on how many runs count. `accuracy.tests` gives each of these made-up viewers 600 tries, with true balances from 70% toward amber to 80% toward blue. *Sway* is how many points of hint make them hold a reading 2.7 times as long. The figures are for **one / three / five** runs in a try.
 
 | Sway | Answers | Holds a reading for about | Tries too flat for a balance | Other tries with no balance | Tries that miss by eight points or more | Worst miss, in points |
 |-|-|-|-|-|-|-|
