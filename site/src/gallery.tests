@@ -45,6 +45,19 @@ test "a borrowed hint is drawn too, until the hints are switched off" {
   expect shows_cube_with(tab, cube(), 0)
 }
 
+test "with the hints switched off, the captions stay, and a close-up starts from no hint" {
+  tab = open_after([(:cube, swaying(6000))], "/gallery")
+  tab.click("My hints")
+  expect tab.texts(css("h1")) == ["Without your hints"]
+  expect tab.texts(css(".caption"))[0] == "Balanced at 11% toward blue"
+  tab.click("Look closer at the cube")
+  expect tab.is_visible("Cube, no hint") and tab.is_disabled("Reset")
+  tab.type("Hint", "40")
+  expect tab.is_visible("Cube, 40% toward blue")
+  tab.click("Reset")
+  expect tab.is_visible("Cube, no hint")
+}
+
 test "a run with no balance point doesn't make the gallery call itself balanced" {
   expect open_after([(:cube, always_amber())], "/gallery").is_visible("Not balanced for you yet")
 }

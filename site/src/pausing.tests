@@ -1,6 +1,7 @@
 // What pauses a run, and what ends a pause. leaving.tests has the question about leaving.
 import test_tabs { BrowserTab, css, role, wait }
-import ./browsing { Held, expect_answer_to_end, hold, open, ribbon }
+import ./browsing { Held, expect_answer_to_end, hold, open, open_with, remove_viewer, ribbon }
+import ./samples { me_and_jeff_with_a_star }
 import ./wall_clock { WallClock }
 
 with test_tabs
@@ -19,6 +20,17 @@ test "a pause lasts until a key is pressed afresh" {
   expect not tab.is_visible("Paused")
   tab.press("escape")
   expect ribbon(tab) == ["amber 2.0", "blue 1.0"]
+}
+
+test "Escape pauses a run whatever is held with it, and does nothing before one" {
+  tab = open("/measure/cube")
+  key = each("escape", "shift+escape", "ctrl+escape", "alt+escape")
+  tab.press(key)
+  expect tab.is_visible("Hold the key for the face that seems nearer")
+  tab.key_down("left")
+  wait(1s)
+  tab.press(key)
+  expect tab.is_visible("Paused") and tab.attribute("Amber is nearer", "aria-pressed") == "true"
 }
 
 test "letting go of one of two keys doesn't end a pause" {
@@ -114,6 +126,20 @@ test "a run pauses while its picture is lost, and then waits for a fresh press" 
   expect tab.is_visible("Paused") and tab.texts(css(".count")) == ["Trial 1 of 10 · 0 flips"]
   hold(tab, "right", 81s)
   expect tab.texts(css("tbody tr"))[0] == "1 no hint 1,000 7,000 0"
+}
+
+test "a removed viewer is announced in place of a lost picture, and still once it's back" {
+  tab = open_with(me_and_jeff_with_a_star(), "/measure/cube")
+  hold(tab, "left", 1s)
+  tab.fire_event(css("canvas"), "contextlost")
+  expect tab.texts(css(".prompt > *"))
+    == ["Paused", "The browser has lost the picture. It should be back in a moment."]
+  remove_viewer(open("/results"), "Jeff")
+  removed: List<Text> = ["This run won’t be kept", "Its viewer has been removed."]
+  expect tab.texts(css(".prompt > *")) == removed
+  tab.fire_event(css("canvas"), "contextrestored")
+  expect tab.texts(css(".prompt > *")) == removed
+  expect tab.texts(css(".whose")) == ["Jeff"] and tab.is_disabled("Pause")
 }
 
 test "a run doesn't begin while its picture is lost" {

@@ -17,6 +17,20 @@ test "a finished run is reported, and is still there after a reload" {
   expect shows_cube_with(tab, css(".summary canvas"), 38)
 }
 
+test "one tap favors neither face, and the hints swing wider and wider" {
+  set_time_limit(120s)
+  tab = open("/measure/cube")
+  hold(tab, "left", 500ms)
+  wait(82s)
+  expect tab.texts(css("h1")) == ["Neither face won."]
+  expect tab.texts(css(".summary p.muted"))
+    == ["Keep a key held down for as long as its face seems nearer. Taps aren’t enough."]
+  expect tab.texts(css(".stats dd")) == ["0", "0.5 s", "0.0 s", "79.5 s"]
+  expect tab.count(css(".plot circle")) == 1
+  expect tab.texts(css("tbody tr > :nth-child(2)"))
+    == [0, 25, -25, 50, -50, 75, -75, 100, -100, 100].map(hint => hint_text(hint))
+}
+
 test "a viewer who never flips gets no balance point" {
   set_time_limit(120s)
   tab = open("/measure/star")

@@ -78,6 +78,13 @@ pub fn me_and_jeff() -> History {
   history
 }
 
+// Jeff also has run 3, at 2,000 on the star.
+pub fn me_and_jeff_with_a_star() -> History {
+  var history = me_and_jeff()
+  _ = history.add(2, :star, Clock.now(), swaying(2000))
+  history
+}
+
 // A run at 6,000 and the strong run, as the page saved them before it had viewers or switches.
 pub const before_viewers: [u8] = embed "before_viewers.json"
 

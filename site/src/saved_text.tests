@@ -1,9 +1,12 @@
 // Reading the saved text, whether it's whole or damaged.
 import json
-import test_tabs { css }
-import ./browsing { caption, choose_viewer, hold, open }
+import test_tabs { css, role }
+import ./browsing { add_viewer, caption, choose_viewer, hold, open, open_picker, open_with }
 import ./roster { Roster }
-import ./samples { always_amber, balanced_at, before_viewers, me_and_jeff, two_runs }
+import ./samples {
+  always_amber, balanced_at, before_viewers, me_and_jeff, me_and_jeff_with_a_star, swaying,
+  two_runs,
+}
 import ./sessions { History, Session, read_history }
 import ./solids { Solid }
 
@@ -143,4 +146,46 @@ test "a run that has lost the mark of its viewer isn't counted as Me's" with tes
   choose_viewer(tab, "Jeff")
   expect caption(tab, :cube) == "Not measured, so no hint"
   expect tab.stored_keys(:local).any(key => tab.stored(:local, key) == text)
+}
+
+test "a run that loses its switch is on, and a stretch that loses its answer is undecided"
+    with test_tabs {
+  var history = History {}
+  _ = history.add(1, :cube, Clock.now(), swaying(6000))
+  history.switch_run(1, false)
+  expect caption(open_with(history, "/gallery"), :cube) == "Not measured, so no hint"
+
+  text = json.encode(history).replace(`,"is_switched_on":false`, "")
+  expect caption(open("/gallery", saved: text), :cube) == "Balanced at 11% toward blue"
+
+  (before, after) = text.cut_text(`"seen":"amber",`)
+  tab = open("/results", saved: before + (after else panic("no stretch was amber")))
+  expect tab.texts(css("tbody tr"))[0] == "1 no hint 0 2,000 6,000"
+  expect tab.texts(css(".stats dd"))[0] == "18"
+  expect tab.texts(css("h1")) == ["You favor amber. A hint of 9% evens it out."]
+}
+
+test "text that's cut short shows nothing, and is copied at the next save" with test_tabs {
+  whole = json.encode(me_and_jeff_with_a_star())
+  text = whole.first_bytes(whole.size - 1)
+  tab = open("/results", saved: text)
+  expect tab.is_visible("No results yet") and tab.count(role(:alert)) == 0
+  open_picker(tab)
+  expect tab.texts(css(".name")) == ["Me"]
+  add_viewer(tab, "Ann")
+  tab.reload()
+  open_picker(tab)
+  expect tab.texts(css(".name")) == ["Me", "Ann"]
+  expect tab.stored_keys(:local).any(key => tab.stored(:local, key) == text)
+}
+
+test "a viewer who loses their name and one run's mark keeps their other run" with test_tabs {
+  text = json.encode(me_and_jeff_with_a_star()).replace(`"name":"Jeff"`, `"name":7`)
+  (before, after) = text.cut_text(`"viewer_id":2,`)
+  tab = open("/results", saved: before + (after else panic("no run was Jeff's")))
+  expect tab.texts(css(".chosen, .finding")) == ["Viewer 2", "Star, 11% toward amber"]
+  open_picker(tab)
+  expect tab.texts(css(".name")) == ["Me", "Viewer 2"]
+  choose_viewer(tab, "Me")
+  expect tab.texts(css(".finding")) == ["Cube, 11% toward blue"]
 }

@@ -1,7 +1,8 @@
 import json
-import test_tabs { BrowserTab, css, wait }
+import test_tabs { BrowserTab, css, role, wait }
 import ./browsing {
   add_viewer, answer_four_trials, delete_run, hold, open, open_after, open_picker, remove_viewer,
+  rename_viewer,
 }
 import ./samples { balanced_at }
 import ./sessions { History, read_history }
@@ -65,6 +66,36 @@ test "once another tab has made room, the next run is saved, and what it deleted
   expect not is_warned(tab)
   tab.reload()
   expect tab.texts(css(".finding")) == ["Tent, no balance point", "Cube, 30% toward blue"]
+}
+
+test "a name that couldn't be saved is taken, and is saved with a change that makes room" {
+  tab = with_three_runs()
+  tab.set_storage_full(true)
+  rename_viewer(tab, "Me", "Margaret")
+  expect is_warned(tab)
+  tab.click("Dismiss")
+  add_viewer(tab, "margaret")
+  expect tab.texts(role(:alert)) == ["Another viewer already has that name."]
+  tab.click("Close")
+
+  // A test's full storage refuses even a smaller text. test/real_storage.mjs has a real one.
+  tab.set_storage_full(false)
+  delete_run(tab, 1)
+  expect not is_warned(tab)
+  tab.reload()
+  expect tab.texts(css(".chosen, .finding"))
+    == ["Margaret", "Cube, 30% toward blue", "Cube, 20% toward blue"]
+}
+
+test "a name that only an unsaved change has freed isn't refused" {
+  tab = with_three_runs()
+  tab.set_storage_full(true)
+  rename_viewer(tab, "Me", "Margaret")
+  tab.click("Dismiss")
+  add_viewer(tab, "Me")
+  expect is_warned(tab)
+  open_picker(tab)
+  expect tab.texts(css(".name")) == ["Margaret", "Me"] and saved_names(tab) == ["Me"]
 }
 
 // Every change is saved in the same way, and these two are the quickest to make.
