@@ -1,7 +1,8 @@
 // Keeps the viewers and their finished runs in this browser.
 import storage
 import ./roster { Viewer }
-import ./sessions { History, WholeRun, read_history }
+import ./saved_text { read_history }
+import ./sessions { History, WholeRun }
 import ./solids { Solid }
 
 const slot_name = "history"

@@ -107,9 +107,9 @@ pub fn remove_viewer(tab: BrowserTab, name: Str, answer: Str = "Remove") {
 
 // What's down when a run is interrupted, and the answer that it gives.
 pub table Held | answer: Str {
-  key      | "amber"
-  finger   | "amber"
-  nothing  | "undecided"
+  key          | "amber"
+  finger       | "amber"
+  nothing      | "undecided"
 }
 
 // Interrupts a run two seconds in. A key or a finger that's down never comes up, since the page

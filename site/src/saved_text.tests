@@ -1,13 +1,9 @@
-// Reading the saved text, whether it's whole or damaged.
-import json
 import test_tabs { css, role }
 import ./browsing { add_viewer, caption, choose_viewer, hold, open, open_picker, open_with }
-import ./roster { Roster }
 import ./samples {
   always_amber, balanced_at, before_viewers, me_and_jeff, me_and_jeff_with_a_star, swaying,
   two_runs,
 }
-import ./sessions { History, Session, read_history }
 import ./solids { Solid }
 
 test "a history is read back as it was saved" {
@@ -148,8 +144,7 @@ test "a run that has lost the mark of its viewer isn't counted as Me's" with tes
   expect tab.stored_keys(:local).any(key => tab.stored(:local, key) == text)
 }
 
-test "a run that loses its switch is on, and a stretch that loses its answer is undecided"
-    with test_tabs {
+test "a run with no switch is on, and a stretch with no answer is undecided" with test_tabs {
   var history = History {}
   _ = history.add(1, :cube, Clock.now(), swaying(6000))
   history.switch_run(1, false)

@@ -5,7 +5,8 @@ import ./browsing {
   rename_viewer,
 }
 import ./samples { balanced_at }
-import ./sessions { History, read_history }
+import ./saved_text { read_history }
+import ./sessions { History }
 import ./solids { Solid }
 
 with test_tabs

@@ -2,7 +2,7 @@
 // the answers.
 import json { Json }
 import ./reading { Hint }
-import ./roster { Roster, Viewer, first_viewer_id }
+import ./roster { Roster, first_viewer_id }
 import ./run { trial_count }
 import ./solids { Solid }
 import ./trial { Trial }
@@ -53,68 +53,6 @@ pub fn History.runs_of(self, viewer_id: Int) -> List<Session> {
   claim every session in @sessions { session.viewer_id != viewer_id or result.has(session) }
 
   @sessions.filter(session => session.viewer_id == viewer_id)
-}
-
-pub fn read_history(text: Str) -> History? {
-  // This stops short of the trials, which are most of the text, and are decoded below.
-  outline = json.Options { max_depth: 3, keep_deeper_raw: true }
-  document = json.parse_with(text, outline) catch _ { return none }
-  saved = document.root()
-  var history = if has_lost_an_owner(saved) {
-    try salvage(saved)
-  } else {
-    json.decode_saved<History>(text) catch _ { try salvage(saved) }
-  }
-
-  // Even a roster that can be read may lack a run's owner, or have a name twice.
-  history.roster = Roster.rebuild(
-    history.roster.viewers,
-    history.sessions.map(session => session.viewer_id),
-    history.roster.chosen_id,
-    history.roster.newest_id,
-  )
-
-  // If a new run were given a saved one's id, deleting either would delete both.
-  for session in history.sessions { history.last_id = max(history.last_id, session.id) }
-  history
-}
-
-// A run that names no viewer is read as the first one's. That's only right if the text is from
-// before there were viewers, when it had no roster and no run named one.
-fn has_lost_an_owner(saved: json.Node) -> Bool {
-  var has_viewers = saved.get("roster") is not none, has_unmarked_run = false
-  for item in saved.at("sessions").as_list() else return false {
-    if names_its_viewer(item) { has_viewers = true } else { has_unmarked_run = true }
-  }
-
-  has_viewers and has_unmarked_run
-}
-
-fn names_its_viewer(run: json.Node) -> Bool { run.at("viewer_id").as_int() is not none }
-
-// Reads each run and viewer by itself, so that one that's damaged doesn't cost the others.
-fn salvage(saved: json.Node) -> History? {
-  var history = History { last_id: saved.at("last_id").as_int() else 0 }
-  needs_marks = has_lost_an_owner(saved)
-  for item in try saved.at("sessions").as_list() {
-    if needs_marks and not names_its_viewer(item) { continue }
-    if json.try_decode<Session>(item.json()) is some(session) { history.sessions.push(session) }
-  }
-
-  var viewers = List<Viewer>()
-  if saved.at("roster").at("viewers").as_list() is some(items) {
-    for item in items {
-      if json.try_decode<Viewer>(item.json()) is some(viewer) { viewers.push(viewer) }
-    }
-  }
-
-  history.roster = Roster.rebuild(
-    viewers,
-    history.sessions.map(session => session.viewer_id),
-    saved.at("roster").at("chosen_id").as_int(),
-    saved.at("roster").at("newest_id").as_int() else 0,
-  )
-  history
 }
 
 // Returns the new session's id, or none if its viewer has been removed.

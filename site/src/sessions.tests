@@ -1,4 +1,5 @@
 import ./samples { always_amber, balanced_at, me_and_jeff, two_runs }
+import ./saved_text { read_history }
 import ./tuning { tunings_for }
 
 test "a viewer's runs go with them, and one that finishes later goes to nobody" {

@@ -1,6 +1,8 @@
 import test_tabs { BrowserTab, css, wait }
 import ./browsing { caption, hold, open, open_after, run_at, switch_of }
-import ./samples { always_amber, answered, balanced_at, before_viewers, brief, held, strong, swaying }
+import ./samples {
+  always_amber, answered, balanced_at, before_viewers, brief, held, strong, swaying,
+}
 import ./sessions { WholeRun }
 
 with test_tabs

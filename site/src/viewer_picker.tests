@@ -1,5 +1,8 @@
 import test_tabs { BrowserTab, css, role }
-import ./browsing { add_viewer, caption, choose_viewer, hold, open, open_after, open_picker, open_with, remove_viewer, rename_viewer, run_at }
+import ./browsing {
+  add_viewer, caption, choose_viewer, hold, open, open_after, open_picker, open_with, remove_viewer,
+  rename_viewer, run_at,
+}
 import ./samples { me_and_jeff, swaying }
 
 with test_tabs
