@@ -118,13 +118,13 @@ The proofs cover what the page works out. What the screens then show is only tes
 
 **There's a balance point only if you've favored each reading at some setting, and never from under 30 seconds of answers, or if the curve fitted to them is nearly flat.** You favored a reading if, over all the trials at one setting, you held it for longer than the other, and for at least a second. That's *upheld* if the reading is still ahead once the settings that are further toward it are counted in. For a combined balance, all of this is over the counted runs together.
 
-- Proved, in `verdict.stet`, `sessions.stet` and `combining.stet`: there's a balance point exactly when amber was upheld at one setting and blue at one further toward blue, the curve isn't nearly flat, and amber and blue come to at least 30,000 ms. It lies between two such settings, or on one of them.
+- Proved, in `verdict.stet`, `history.stet` and `combining.stet`: there's a balance point exactly when amber was upheld at one setting and blue at one further toward blue, the curve isn't nearly flat, and amber and blue come to at least 30,000 ms. It lies between two such settings, or on one of them.
 - Only tested: fitting the curve, which decides how flat it is and where in that range the balance falls. So is the choice of hints after the first.
 - Not promised: that the hints really swayed you. Chance alone can give a balance point, and usually does if you flip slowly. "How it measures" has the figures.
 
 **Your balance on a solid depends on your counted runs on it alone.** Nothing done to another viewer or their runs changes yours.
 
-- Proved, in `sessions.stet`: your runs are all those marked as yours, and no others. A new run keeps its answers, and goes to the viewer it's saved for, or to nobody if they've been removed. Adding, deleting or switching a run leaves every other run as it was, and removing another viewer leaves all of yours.
+- Proved, in `history.stet`: your runs are all those marked as yours, and no others. A new run keeps its answers, and goes to the viewer it's saved for, or to nobody if they've been removed. Adding, deleting or switching a run leaves every other run as it was, and removing another viewer leaves all of yours.
 - Proved, in `combining.stet` and `tuning.stet`: a solid's counted runs are the last five on it that are switched on. If it has any, its hint is their combined balance, and no other run affects it. If it has none, it borrows as "Combining runs" says. With no balance to use, it gets no hint.
 - Proved, in `roster.stet`: someone is always chosen, and a new viewer is never mistaken for an earlier one. A typed name is accepted exactly when it meets the rules under "Viewers". The last viewer stays, and the oldest one left takes over from a chosen one who's removed.
 - Only tested: that the screens are given the chosen viewer's runs in the order they were saved, and that a run is saved for the viewer whose screen it was.

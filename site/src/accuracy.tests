@@ -1,7 +1,7 @@
 // A study of how well runs find the balance of made-up viewers, whose true one is known.
 import random
 import ./reading { Reading }
-import ./run { Run }
+import ./run { RunUnderWay }
 import ./trial { Trial }
 import ./verdict { Verdict, judge }
 import ./wording { headline }
@@ -22,7 +22,7 @@ const true_balances = [-70, -30, 0, 12, 45, 80]
 const step_ms = 100
 
 fn trials_by(viewer: MadeUpViewer, balance: Int, seed: Int) -> List<Trial> {
-  var rng = random.new(seed), run = Run(), seen = Reading.amber, patience = 1.0
+  var rng = random.new(seed), run = RunUnderWay(), seen = Reading.amber, patience = 1.0
   var unreported = List<Reading?>()
   unreported.grow_by(viewer.late_ms / step_ms, none)
   while not run.is_over() {

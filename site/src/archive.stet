@@ -1,8 +1,8 @@
 // Keeps the viewers and their finished runs in this browser.
 import storage
+import ./history { History, TenTrials }
 import ./roster { Viewer }
 import ./saved_text { read_history }
-import ./sessions { History, WholeRun }
 import ./solids { Solid }
 
 const slot_name = "history"
@@ -73,11 +73,11 @@ pub live roster = @shown.roster
 pub live chosen_runs = @shown.runs_of(@roster.chosen_id)
 
 pub fn owner_of(run_id: Int) -> Viewer? {
-  session = try @shown.sessions.first_where(session => session.id == run_id)
-  @roster.find(session.viewer_id)
+  run = try @shown.runs.first_where(run => run.id == run_id)
+  @roster.find(run.viewer_id)
 }
 
-pub fn add(viewer_id: Int, solid: Solid, trials: WholeRun) -> Int? {
+pub fn add(viewer_id: Int, solid: Solid, trials: TenTrials) -> Int? {
   now = Clock.now()
   save(history => history.add(viewer_id, solid, now, trials))
 }

@@ -1,7 +1,7 @@
 // Steps that the page tests share.
 import json
 import test_tabs { BrowserTab, css, open_blank_tab, role, wait }
-import ./sessions { History, WholeRun }
+import ./history { History, TenTrials }
 import ./solids { Solid }
 
 // Few frames make a test quick, and show that the timing doesn't depend on them.
@@ -21,7 +21,7 @@ pub fn open_with(history: History, address: Str) -> BrowserTab {
 }
 
 // Opens the page in a browser that has saved these runs, oldest first.
-pub fn open_after(runs: [(Solid, WholeRun)], address: Str) -> BrowserTab {
+pub fn open_after(runs: [(Solid, TenTrials)], address: Str) -> BrowserTab {
   var history = History {}
   for (solid, trials) in runs { _ = history.add(1, solid, Clock.now(), trials) }
   open_with(history, address)

@@ -1,27 +1,27 @@
 // Picks the runs that count toward a solid's balance, and judges them together. Each list of
-// sessions here is one viewer's, with the oldest first.
+// runs here is one viewer's, with the oldest first.
+import ./history { FinishedRun }
 import ./reading { Hint }
-import ./sessions { Session }
 import ./solids { Solid }
 import ./trial { Trial }
 import ./verdict { has_enough_answers, is_barely_swayed, is_upheld, judge }
 
 const most_counted = 5
 
-pub fn counted_runs(solid: Solid, sessions: [Session]) -> List<Session> {
-  spec eligible = sessions.filter(session => session.solid == solid and session.is_switched_on)
+pub fn counted_runs(solid: Solid, runs: [FinishedRun]) -> List<FinishedRun> {
+  spec eligible = runs.filter(run => run.solid == solid and run.is_switched_on)
 
   // They're the latest five that could count, whatever each found by itself.
   claim result.size == min(eligible.size, 5)
   claim result == eligible[eligible.size - result.size..]
 
-  runs = sessions.filter(session => session.solid == solid and session.is_switched_on)
-  runs[max(runs.size - most_counted, 0)..]
+  switched_on = runs.filter(run => run.solid == solid and run.is_switched_on)
+  switched_on[max(switched_on.size - most_counted, 0)..]
 }
 
-pub fn trials_of(runs: [Session]) -> List<Trial> { runs.flat_map(run => run.trials) }
+pub fn trials_of(runs: [FinishedRun]) -> List<Trial> { runs.flat_map(run => run.trials) }
 
-pub fn combined_balance(runs: [Session]) -> Hint? {
+pub fn combined_balance(runs: [FinishedRun]) -> Hint? {
   spec trials = runs.flat_map(run => run.trials)
 
   // Over the runs together, amber was favored on one side of it and blue on the other.

@@ -1,8 +1,8 @@
+import ./history { TenTrials }
 import ./samples { always_amber, answered, held, strong, swaying }
-import ./sessions { WholeRun }
 
-fn on_cube(runs: [WholeRun]) -> List<Session> {
-  List.filled_by(runs.size, i => Session {
+fn on_cube(runs: [TenTrials]) -> List<FinishedRun> {
+  List.filled_by(runs.size, i => FinishedRun {
     id: i + 1,
     solid: :cube,
     ended: Clock.now(),
@@ -10,7 +10,7 @@ fn on_cube(runs: [WholeRun]) -> List<Session> {
   })
 }
 
-fn balance_of(runs: [WholeRun]) -> Hint? { combined_balance(counted_runs(:cube, on_cube(runs))) }
+fn balance_of(runs: [TenTrials]) -> Hint? { combined_balance(counted_runs(:cube, on_cube(runs))) }
 
 test "the trials are judged together, which isn't an average of the runs' balances" {
   expect balance_of([]) is none and balance_of([swaying(4100)]) is none

@@ -4,9 +4,9 @@ import router
 import widgets/dialog
 import ./archive
 import ./combining { counted_runs }
+import ./history { FinishedRun }
 import ./ribbon { Ribbon }
 import ./run { run_ms }
-import ./sessions { Session }
 import ./solids { Solid }
 import ./trial { spans_of }
 import ./wording { hint_text }
@@ -18,56 +18,52 @@ pub view PastRuns(current: Int) {
 
   <ul class="runs" tabindex="-1">
     // Each row fits a curve, so only those near the window are drawn.
-    for session in archive.chosen_runs.reversed() row_height 70 {
-      <PastRun
-        session={session}
-        is_current={session.id == current}
-        is_counted={@counted_ids.has(session.id)}
-      />
+    for run in archive.chosen_runs.reversed() row_height 70 {
+      <PastRun run={run} is_current={run.id == current} is_counted={@counted_ids.has(run.id)}/>
     }
   </ul>
 }
 
-view PastRun(session: Session, is_current: Bool, is_counted: Bool) {
-  live finding = session.balance().map(hint_text) else "no balance point"
+view PastRun(run: FinishedRun, is_current: Bool, is_counted: Bool) {
+  live finding = run.balance().map(hint_text) else "no balance point"
 
   action delete() {
     skip if running
 
-    question = "Delete this run on the {session.solid.name}?"
+    question = "Delete this run on the {run.solid.name}?"
     if not await dialog.confirm(question, accept: "Delete", is_destructive: true) { return }
     if is_current { router.replace("/results") }
-    archive.remove(session.id)
+    archive.remove(run.id)
   }
 
   <li>
     <a
-      href="/results?id={session.id}"
+      href="/results?id={run.id}"
       aria-current={if is_current { "true" }}
       on.click={Window.scroll("html", 0, 0)}
     >
-      <div id="run-{session.id}">
-        <p class="finding">"{session.solid.title}, {@finding}"</p>
-        <small class="muted">{locale.date_time(session.ended)}</small>
+      <div id="run-{run.id}">
+        <p class="finding">"{run.solid.title}, {@finding}"</p>
+        <small class="muted">{locale.date_time(run.ended)}</small>
       </div>
-      <Ribbon spans={spans_of(session.trials)} whole_ms={run_ms}/>
+      <Ribbon spans={spans_of(run.trials)} whole_ms={run_ms}/>
     </a>
     <div class="counting">
       <label>
         <input
           type="checkbox"
           role="switch"
-          aria-describedby="run-{session.id}"
-          checked={session.is_switched_on}
-          on.change={archive.switch_run(session.id, checked)}
+          aria-describedby="run-{run.id}"
+          checked={run.is_switched_on}
+          on.change={archive.switch_run(run.id, checked)}
         />
         "Count this run"
       </label>
-      if session.is_switched_on and not is_counted {
+      if run.is_switched_on and not is_counted {
         <small class="muted">"Too old to count"</small>
       }
     </div>
-    <button class="ghost icon" aria-label="Delete run {session.id}" on.click={delete()}>
+    <button class="ghost icon" aria-label="Delete run {run.id}" on.click={delete()}>
       <Icon name={icons.trash_2}/>
     </button>
   </li>

@@ -2,10 +2,10 @@
 import ./archive
 import ./combining { counted_runs }
 import ./curve_chart { CurveChart }
+import ./history { FinishedRun }
 import ./layout { Layout }
 import ./past_runs { PastRuns }
 import ./picture { Picture }
-import ./sessions { Session }
 import ./solids { Solid }
 import ./timeline { Timeline }
 import ./together { Together }
@@ -17,8 +17,8 @@ import ./wording { hint_text, seconds }
 // With no id, this shows the chosen viewer's latest run.
 view Results(id: Int? = none) at "/results" in Layout {
   <title>"Your results"</title>
-  if archive.chosen_runs.last_where(session => id is none or id == session.id) is some(session) {
-    <Report session={session}/>
+  if archive.chosen_runs.last_where(run => id is none or id == run.id) is some(run) {
+    <Report run={run}/>
   } else if id is some(run_id) and archive.owner_of(run_id) is some(owner) {
     <div class="empty">
       <h1>"That run belongs to {owner.name}"</h1>
@@ -37,28 +37,28 @@ view Results(id: Int? = none) at "/results" in Layout {
   }
 }
 
-view Report(session: Session) {
-  live outcome = judge(session.trials)
-  live counted = counted_runs(session.solid, archive.chosen_runs)
+view Report(run: FinishedRun) {
+  live outcome = judge(run.trials)
+  live counted = counted_runs(run.solid, archive.chosen_runs)
 
   <article>
-    <Summary solid={session.solid} outcome={@outcome}/>
+    <Summary solid={run.solid} outcome={@outcome}/>
     if @counted.size >= 2 {
-      <Together solid={session.solid} runs={@counted} current={session.id}/>
+      <Together solid={run.solid} runs={@counted} current={run.id}/>
     }
-    <Totals trials={session.trials}/>
+    <Totals trials={run.trials}/>
     <section>
       <h2>"Your timeline of flips"</h2>
       <p class="muted">
         "The strip is what you saw, with a dot at each flip. Under it is the hint that each trial had, in the color of the face that it brought forward."
         if @outcome is :balanced(_) { " The dashed line is your balance point." }
       </p>
-      <Timeline trials={session.trials} balance={@outcome.balance()}/>
+      <Timeline trials={run.trials} balance={@outcome.balance()}/>
     </section>
-    <Evidence trials={session.trials} outcome={@outcome}/>
+    <Evidence trials={run.trials} outcome={@outcome}/>
     <section>
       <h2>"All your runs"</h2>
-      <PastRuns current={session.id}/>
+      <PastRuns current={run.id}/>
     </section>
   </article>
 }

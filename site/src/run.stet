@@ -1,4 +1,5 @@
-// A run is ten trials, one straight after another. This shares out the time among them.
+// A run is ten trials, one straight after another. This shares out the time among them, until the
+// run is over and history.stet keeps it as a FinishedRun.
 import ./reading { Hint, Reading }
 import ./schedule { next_hint }
 import ./trial { Span, SpanLength, Trial, each_ms, held_for, length, spans_of, trial_ms }
@@ -8,7 +9,7 @@ pub const run_ms = trial_count * trial_ms
 const glide_ms = 500
 
 // `hint` and `spans` belong to the trial that's under way.
-pub type Run {
+pub type RunUnderWay {
   pub readonly finished: List<Trial>,
   pub readonly hint: Hint,
   pub readonly spans: List<Span>,
@@ -16,19 +17,19 @@ pub type Run {
   claim length(@spans) < trial_ms
   claim @finished.size * trial_ms + length(@spans) <= run_ms
 
-pub fn Run.new() -> Run {
+pub fn RunUnderWay.new() -> RunUnderWay {
   claim result.elapsed() == 0 and result.hint == 0
 
-  Run { finished: [], hint: next_hint([]), spans: [] }
+  RunUnderWay { finished: [], hint: next_hint([]), spans: [] }
 }
 
-pub fn Run.elapsed(self) -> Int {
+pub fn RunUnderWay.elapsed(self) -> Int {
   claim result == 8000 * @finished.size + each_ms(@spans).size
 
   @finished.size * trial_ms + length(@spans)
 }
 
-pub fn Run.is_over(self) -> Bool {
+pub fn RunUnderWay.is_over(self) -> Bool {
   claim result == (@elapsed() == 80_000)
 
   @finished.size == trial_count
@@ -36,7 +37,7 @@ pub fn Run.is_over(self) -> Bool {
 
 // The hint to draw. A jump would catch the eye and cause a flip by itself, so each trial glides
 // from the last one's hint to its own.
-pub fn Run.shown_hint(self) -> Hint {
+pub fn RunUnderWay.shown_hint(self) -> Hint {
   // Outside that half second, the viewer is shown the hint that their time is recorded under.
   claim if @finished.is_empty() or @elapsed() % 8000 >= 500 { result == @hint }
   claim if @finished.last() is some(last) {
@@ -47,9 +48,9 @@ pub fn Run.shown_hint(self) -> Hint {
   previous.hint + (@hint - previous.hint) * min(length(@spans), glide_ms) / glide_ms
 }
 
-pub fn Run.all_spans(self) -> List<Span> { spans_of(@finished) + @spans }
+pub fn RunUnderWay.all_spans(self) -> List<Span> { spans_of(@finished) + @spans }
 
-spec fn counted(run: Run, seen: Reading?) -> Int {
+spec fn counted(run: RunUnderWay, seen: Reading?) -> Int {
   run.finished.sum(done => counted_in(done.spans, seen)) + counted_in(run.spans, seen)
 }
 
@@ -58,13 +59,13 @@ spec fn counted_in(spans: [Span], seen: Reading?) -> Int {
 }
 
 // The answer at each millisecond so far of the trial that has this index, counting from 0.
-pub spec fn answers_in(run: Run, index: Int) -> [Reading?] {
+pub spec fn answers_in(run: RunUnderWay, index: Int) -> [Reading?] {
   if 0 <= index < run.finished.size { return each_ms(run.finished[index].spans) }
   if index == run.finished.size { each_ms(run.spans) } else { [] }
 }
 
 // The hint of each trial that has begun.
-pub spec fn hint_of(run: Run, index: Int) -> Hint? {
+pub spec fn hint_of(run: RunUnderWay, index: Int) -> Hint? {
   if 0 <= index < run.finished.size { return run.finished[index].hint }
   if index == run.finished.size { run.hint } else { none }
 }
@@ -76,7 +77,7 @@ spec fn share_of(index: Int, from: Int, to: Int) -> Int {
 
 // Whether `later` is `earlier` with `ms` more of one answer. Each trial keeps its hint and the
 // answers that it had, in order, and gains just the new milliseconds that passed during it.
-pub spec fn has_gained(earlier: Run, later: Run, seen: Reading?, ms: Int) -> Bool {
+pub spec fn has_gained(earlier: RunUnderWay, later: RunUnderWay, seen: Reading?, ms: Int) -> Bool {
   from = earlier.elapsed()
   later.elapsed() == min(from + ms, 80_000)
     and (every index in 0..10 {
@@ -90,7 +91,7 @@ pub spec fn has_gained(earlier: Run, later: Run, seen: Reading?, ms: Int) -> Boo
 
 // Records that the answer has been `seen` for the last `ms` milliseconds. Whatever doesn't fit in
 // this trial goes into the next.
-pub fn Run.record(edit self, seen: Reading?, ms: Size) {
+pub fn RunUnderWay.record(edit self, seen: Reading?, ms: Size) {
   spec passed = min(ms, run_ms - old @elapsed())
 
   // All the time up to the run's end is counted, toward that answer and no other.
@@ -116,7 +117,7 @@ pub fn Run.record(edit self, seen: Reading?, ms: Size) {
   }
 }
 
-fn Run.record_in_trial(edit self, seen: Reading?, ms: SpanLength) {
+fn RunUnderWay.record_in_trial(edit self, seen: Reading?, ms: SpanLength) {
   proved require length(@spans) + ms <= trial_ms and @elapsed() + ms <= run_ms
   claim @elapsed() == old @elapsed() + ms
   claim has_gained(old self, self, seen, ms)

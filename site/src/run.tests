@@ -1,7 +1,7 @@
 import ./verdict { judge }
 
 test "an answer that's held across the end of a trial is split between the two" {
-  var run = Run()
+  var run = RunUnderWay()
   run.record(:amber, 7990)
   run.record(:blue, 4)
   run.record(:blue, 12)
@@ -11,7 +11,7 @@ test "an answer that's held across the end of a trial is split between the two" 
 }
 
 test "the hint glides to each trial's setting in half a second" {
-  var run = Run()
+  var run = RunUnderWay()
   run.record(:blue, 16_000)
   expect run.shown_hint() == -25
   run.record(:blue, 200)
@@ -21,7 +21,7 @@ test "the hint glides to each trial's setting in half a second" {
 }
 
 test "a run ends on its last millisecond, and takes no more" {
-  var run = Run()
+  var run = RunUnderWay()
   run.record(none, 79_999)
   expect not run.is_over()
   run.record(:amber, 500)
@@ -31,7 +31,7 @@ test "a run ends on its last millisecond, and takes no more" {
 }
 
 test "a run matches a list with an entry for each millisecond" (answers: [(Reading?, u16)]) {
-  var run = Run(), expected = List<Reading?>()
+  var run = RunUnderWay(), expected = List<Reading?>()
   for (seen, ms) in answers {
     run.record(seen, ms)
     expected.grow_by(min(Int(ms), 80_000 - expected.size), seen)
@@ -44,7 +44,7 @@ test "a run matches a list with an entry for each millisecond" (answers: [(Readi
 }
 
 test "a first impression that never returns isn't a balance point, and the hints keep growing" {
-  var run = Run()
+  var run = RunUnderWay()
   run.record(:amber, 8000)
   run.record(:blue, 72_000)
   expect judge(run.finished).balance() is none
@@ -53,7 +53,7 @@ test "a first impression that never returns isn't a balance point, and the hints
 
 // The claims take the curve's fit on trust, so this goes by the answers alone.
 test "answers that stay near even in every trial never give a balance point" (leads: [i8; 10]) {
-  var run = Run()
+  var run = RunUnderWay()
   for lead in leads {
     run.record(:amber, 4000 + Int(lead))
     run.record(:blue, 4000 - Int(lead))

@@ -1,7 +1,7 @@
 // Trials, runs and histories for the other tests to use.
+import ./history { History, TenTrials }
 import ./reading { Hint }
-import ./run { Run }
-import ./sessions { History, WholeRun }
+import ./run { RunUnderWay }
 import ./trial { Span, Trial, trial_ms }
 
 // A trial that's amber and then blue for these many milliseconds, and undecided for the rest.
@@ -17,7 +17,7 @@ pub fn held(hint: Hint, amber: Int = 0, blue: Int = 0) -> Trial {
 pub fn twice(trials: [Trial]) -> List<Trial> { trials + trials }
 
 // A run whose answers are mirrored on the two sides of `center`, which is therefore its balance.
-pub fn balanced_at(center: Int) -> WholeRun {
+pub fn balanced_at(center: Int) -> TenTrials {
   [
     held(center - 20, amber: 6000, blue: 1500),
     held(center + 20, amber: 1500, blue: 6000),
@@ -32,12 +32,12 @@ pub fn balanced_at(center: Int) -> WholeRun {
   ]
 }
 
-pub fn always_amber() -> WholeRun { List.filled_by(10, i => held(min(25 * i, 100), amber: 8000)) }
+pub fn always_amber() -> TenTrials { List.filled_by(10, i => held(min(25 * i, 100), amber: 8000)) }
 
 // A run with the page's own hints. Each trial is amber for as long as its number gives, and then
 // blue.
-pub fn answered(amber_ms: fn(Int) -> Int) -> WholeRun {
-  var run = Run()
+pub fn answered(amber_ms: fn(Int) -> Int) -> TenTrials {
+  var run = RunUnderWay()
   for number in 1..=10 {
     run.record(:amber, amber_ms(number))
     run.record(:blue, trial_ms - amber_ms(number))
@@ -47,17 +47,17 @@ pub fn answered(amber_ms: fn(Int) -> Int) -> WholeRun {
 }
 
 // What `browsing.run_at` records.
-pub fn swaying(ms: Int) -> WholeRun {
+pub fn swaying(ms: Int) -> TenTrials {
   answered(number => if number % 2 == 1 { ms } else { trial_ms - ms })
 }
 
-pub fn strong() -> WholeRun {
+pub fn strong() -> TenTrials {
   answered(number => if number is 3 | 5 | 7 | 9 { 0 } else { trial_ms })
 }
 
 // This has exactly 30 seconds of answers, less `short_by` milliseconds at the end.
-pub fn brief(short_by: Int = 0) -> WholeRun {
-  var run = Run()
+pub fn brief(short_by: Int = 0) -> TenTrials {
+  var run = RunUnderWay()
   for number in 1..=10 {
     amber = if number % 2 == 1 { 2250 } else { 750 }
     answered_ms = if number == 10 { 3000 - short_by } else { 3000 }

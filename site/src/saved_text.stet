@@ -1,11 +1,11 @@
 // Reads a history from the browser's saved text, and keeps what it can of one that's damaged.
 import json
+import ./history { FinishedRun, History }
 import ./roster { Roster, Viewer }
-import ./sessions { History, Session }
 
 // What could be read from the text. These parts may not agree with each other yet.
 data Parts {
-  sessions: List<Session>,
+  runs: List<FinishedRun>,
   last_id: Int,
   viewers: List<Viewer>,
   chosen_id: Int?,
@@ -40,9 +40,9 @@ fn has_lost_an_owner(saved: json.Node) -> Bool {
 fn names_its_viewer(run: json.Node) -> Bool { run.at("viewer_id").as_int() is not none }
 
 fn read_whole(text: Str) -> Parts {
-  History { sessions, last_id, roster } = take json.decode_saved<History>(text)
+  History { runs, last_id, roster } = take json.decode_saved<History>(text)
   Parts {
-    sessions,
+    runs,
     last_id,
     viewers: roster.viewers,
     chosen_id: roster.chosen_id,
@@ -53,10 +53,10 @@ fn read_whole(text: Str) -> Parts {
 // Reads each run and viewer by itself, so that one that's damaged doesn't cost the others. With
 // `needs_marks`, a run that names no viewer is a damaged one.
 fn salvage(saved: json.Node, needs_marks: Bool) -> Parts? {
-  var sessions = List<Session>()
+  var runs = List<FinishedRun>()
   for item in try saved.at("sessions").as_list() {
     if needs_marks and not names_its_viewer(item) { continue }
-    if json.try_decode<Session>(item.json()) is some(session) { sessions.push(session) }
+    if json.try_decode<FinishedRun>(item.json()) is some(run) { runs.push(run) }
   }
 
   var viewers = List<Viewer>()
@@ -67,7 +67,7 @@ fn salvage(saved: json.Node, needs_marks: Bool) -> Parts? {
   }
 
   Parts {
-    sessions,
+    runs,
     last_id: saved.at("last_id").as_int() else 0,
     viewers,
     chosen_id: saved.at("roster").at("chosen_id").as_int(),
@@ -77,11 +77,11 @@ fn salvage(saved: json.Node, needs_marks: Bool) -> Parts? {
 
 fn put_together(take parts: Parts) -> History {
   // Even a roster that was read whole may lack a run's owner, or have a name twice.
-  owner_ids = parts.sessions.map(session => session.viewer_id)
+  owner_ids = parts.runs.map(run => run.viewer_id)
   roster = Roster.rebuild(parts.viewers, owner_ids, parts.chosen_id, parts.newest_id)
 
   // If a new run were given a saved one's id, deleting either would delete both.
   var last_id = parts.last_id
-  for session in parts.sessions { last_id = max(last_id, session.id) }
-  History { sessions: take parts.sessions, last_id, roster }
+  for run in parts.runs { last_id = max(last_id, run.id) }
+  History { runs: take parts.runs, last_id, roster }
 }

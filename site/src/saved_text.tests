@@ -1,7 +1,7 @@
 import test_tabs { css, role }
 import ./browsing { add_viewer, caption, choose_viewer, hold, open, open_picker, open_with }
 import ./samples {
-  always_amber, balanced_at, before_viewers, me_and_jeff, me_and_jeff_with_a_star, swaying,
+  always_amber, balanced_at, before_viewers, held, me_and_jeff, me_and_jeff_with_a_star, swaying,
   two_runs,
 }
 import ./solids { Solid }
@@ -9,6 +9,18 @@ import ./solids { Solid }
 test "a history is read back as it was saved" {
   history = each(History {}, History { last_id: 4 }, two_runs(), me_and_jeff())
   expect read_history(json.encode(history)) == history
+}
+
+test "the saved text keeps the names and the order that it has always had" {
+  var history = History {}
+  ended = Moment.checked_from_ms(0) else panic("that's a moment")
+  _ = history.add(1, :cube, ended, List.filled(10, held(5, blue: 1000)))
+  trial = `{"hint":5,"spans":[{"seen":"blue","ms":1000},{"ms":7000}]}`
+  expect json.encode(history)
+    == `{"sessions":[{"id":1,"solid":"cube","ended":"1970-01-01T00:00:00.000Z","trials":[`
+      + List<Text>.filled(10, trial).join(",")
+      + `],"viewer_id":1,"is_switched_on":true}],"last_id":1,`
+      + `"roster":{"viewers":[{"id":1,"name":"Me"}],"chosen_id":1,"newest_id":1}}`
 }
 
 test "if the last id is lost or too low, a new run still gets one of its own" {
@@ -34,7 +46,7 @@ test "damage to the viewers costs no run, and gives none to another viewer" {
   text = json.encode(me_and_jeff())
   expect text.contains(good)
   history = read_history(text.replace(good, bad)) else panic("nothing was read")
-  expect history.sessions == me_and_jeff().sessions
+  expect history.runs == me_and_jeff().runs
   expect history.roster.viewers.map(viewer => viewer.name).join(", ") == names
   expect history.roster.chosen_id == chosen_id and history.roster.newest_id == 2
 }
@@ -76,7 +88,7 @@ test "whichever two parts of the saved text are lost, no run goes to another vie
   for once in with_one_part_lost(json.parse(json.encode(history)).root(), 3) {
     for text in [copy once] + with_one_part_lost(json.parse(once).root(), 3) {
       found = read_history(text) else continue
-      for run in found.sessions { expect history.sessions.has(run) }
+      for run in found.runs { expect history.runs.has(run) }
     }
   }
 }
@@ -124,7 +136,8 @@ test "whichever run is damaged, and however, just that one is left out" with tes
   )
   var runs = List<Text>(), findings = List<Text>()
   for i, solid in [Solid.cube, :tent, :star] {
-    text = json.encode(Session { id: i + 1, solid, ended: Clock.now(), trials: balanced_at(20) })
+    text =
+      json.encode(FinishedRun { id: i + 1, solid, ended: Clock.now(), trials: balanced_at(20) })
     runs.push(if i == damaged { text.replace(good, bad) } else { text })
     if i != damaged { findings.insert(0, "{solid.title}, 20% toward blue") }
   }

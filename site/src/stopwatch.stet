@@ -1,12 +1,12 @@
 // Turns the moments at which answers change into a run's time. A moment is in milliseconds.
 import ./reading { Reading }
-import ./run { Run, has_gained, run_ms }
+import ./run { RunUnderWay, has_gained, run_ms }
 
 // If the page hasn't run for longer than this, the device was asleep and nobody was looking.
 pub const longest_gap = 3000
 
 pub type Stopwatch {
-  pub readonly run: Run,
+  pub readonly run: RunUnderWay,
   pub readonly seen: Reading?,
   // The run holds all the time up to this moment. It's none while the run's clock is stopped.
   pub readonly counted_until: Size?,
@@ -20,7 +20,7 @@ pub fn Stopwatch.new() -> Stopwatch {
   claim result.run.elapsed() == 0 and result.seen is none and result.counted_until is none
   claim not result.is_blank
 
-  Stopwatch { run: Run(), seen: none, counted_until: none, is_blank: false }
+  Stopwatch { run: RunUnderWay(), seen: none, counted_until: none, is_blank: false }
 }
 
 pub fn Stopwatch.is_running(self) -> Bool { @counted_until is not none }

@@ -1,13 +1,13 @@
 // What a solid's counted runs show when they're judged as one.
 import ./combining { trials_of }
 import ./curve_chart { CurveChart }
-import ./sessions { Session }
+import ./history { FinishedRun }
 import ./solids { Solid }
 import ./verdict { judge }
 import ./wording
 
 // `current` is the id of the run whose report is open.
-pub view Together(solid: Solid, runs: [Session], current: Int) {
+pub view Together(solid: Solid, runs: [FinishedRun], current: Int) {
   live trials = trials_of(runs)
   live outcome = judge(@trials)
   live own_balances = runs.map(run => run.balance())

@@ -1,9 +1,9 @@
 import test_tabs { BrowserTab, css, wait }
 import ./browsing { caption, hold, open, open_after, run_at, switch_of }
+import ./history { TenTrials }
 import ./samples {
   always_amber, answered, balanced_at, before_viewers, brief, held, strong, swaying,
 }
-import ./sessions { WholeRun }
 
 with test_tabs
 
@@ -84,7 +84,7 @@ test "runs that each have too few answers can have enough together" {
 }
 
 test "runs that have too few answers even together have no balance" {
-  trials: WholeRun = [held(0, amber: 8000), held(25, blue: 6999)] + List.filled(8, held(0))
+  trials: TenTrials = [held(0, amber: 8000), held(25, blue: 6999)] + List.filled(8, held(0))
   tab = open_after(List.filled(2, (Solid.cube, trials)), "/results")
   expect headings(tab)[1] == "There were too few answers."
   expect remarks(tab) == ["2 found no balance by themselves.", advice]

@@ -13,7 +13,7 @@ test "a viewer's runs go with them, and one that finishes later goes to nobody" 
   history.remove_viewer(1)
   history.roster.add("Me")
   expect history.add(1, :tent, Clock.now(), always_amber()) is none
-  expect history.sessions.map(run => run.id) == [10]
+  expect history.runs.map(run => run.id) == [10]
 }
 
 type Step =

@@ -8,20 +8,20 @@ import ./solids { Solid }
 import ./trial { Trial }
 import ./verdict { has_enough_answers, is_barely_swayed, is_upheld, judge }
 
-pub type WholeRun = List<Trial> where it.size == trial_count
+pub type TenTrials = List<Trial> where it.size == trial_count
 
-pub data Session {
+pub data FinishedRun {
   key id: Int,
   solid: Solid,
   ended: Moment,
-  trials: WholeRun,
+  trials: TenTrials,
   viewer_id: Int = first_viewer_id,
   is_switched_on: Bool = true,
 }
 
-pub Session is Json
+pub FinishedRun is Json
 
-pub fn Session.balance(self) -> Hint? {
+pub fn FinishedRun.balance(self) -> Hint? {
   // The rule holds of what the screens are given, and not only of the verdict behind it.
   claim if result is some(hint) {
     (any trial in @trials {
@@ -43,31 +43,32 @@ pub fn Session.balance(self) -> Hint? {
   judge(@trials).balance()
 }
 
-// The oldest session is first.
-pub data History { sessions: List<Session> = [], last_id: Int = 0, roster: Roster = Roster() }
-pub History is Json
+// The oldest run is first.
+pub data History { runs: List<FinishedRun> = [], last_id: Int = 0, roster: Roster = Roster() }
 
-pub fn History.runs_of(self, viewer_id: Int) -> List<Session> {
+// The saved text has always called the runs "sessions".
+pub History is Json { runs as "sessions" }
+
+pub fn History.runs_of(self, viewer_id: Int) -> List<FinishedRun> {
   // All of theirs, and nobody else's.
   claim every run in result { run.viewer_id == viewer_id }
-  claim every session in @sessions { session.viewer_id != viewer_id or result.has(session) }
+  claim every run in @runs { run.viewer_id != viewer_id or result.has(run) }
 
-  @sessions.filter(session => session.viewer_id == viewer_id)
+  @runs.filter(run => run.viewer_id == viewer_id)
 }
 
-// Returns the new session's id, or none if its viewer has been removed.
+// Returns the new run's id, or none if its viewer has been removed.
 pub fn History.add(
   edit self,
   viewer_id: Int,
   solid: Solid,
   ended: Moment,
-  trials: WholeRun,
+  trials: TenTrials,
 ) -> Int? {
   // The run goes to that viewer or to nobody, whoever is chosen.
   claim (result is not none) == @roster.has(viewer_id)
   claim if result is some(id) {
-    @sessions
-      == old @sessions + [Session { id, solid, ended, trials, viewer_id, is_switched_on: true }]
+    @runs == old @runs + [FinishedRun { id, solid, ended, trials, viewer_id, is_switched_on: true }]
   } else {
     identical(self, old self)
   }
@@ -81,7 +82,7 @@ pub fn History.add(
 
   if not @roster.has(viewer_id) { return none }
   @last_id += 1
-  @sessions.push(Session { id: @last_id, solid, ended, trials, viewer_id })
+  @runs.push(FinishedRun { id: @last_id, solid, ended, trials, viewer_id })
   @last_id
 }
 
@@ -92,42 +93,42 @@ pub fn History.skip_ids(edit self, count: Size) {
 }
 
 spec fn owns(history: History, viewer_id: Int, run_id: Int) -> Bool {
-  any session in history.sessions { session.id == run_id and session.viewer_id == viewer_id }
+  any run in history.runs { run.id == run_id and run.viewer_id == viewer_id }
 }
 
 pub fn History.remove(edit self, id: Int) {
   // That run goes, and no other does. Its id stays used.
-  claim @sessions == (old @sessions).filter(session => session.id != id)
-  claim identical(self, History { ..old self, sessions: @sessions })
+  claim @runs == (old @runs).filter(run => run.id != id)
+  claim identical(self, History { ..old self, runs: @runs })
   claim every viewer_id: Int {
     owns(old self, viewer_id, id) or @runs_of(viewer_id) == old @runs_of(viewer_id)
   }
 
-  @sessions.retain(session => session.id != id)
+  @runs.retain(run => run.id != id)
   prove every viewer_id: Int {
     owns(old self, viewer_id, id) or @runs_of(viewer_id) == old @runs_of(viewer_id)
   } by {
     if not owns(old self, viewer_id, id) {
-      removing_others_doesnt_show(old @sessions, session => session.id != id, viewer_id)
+      removing_others_doesnt_show(old @runs, run => run.id != id, viewer_id)
     }
   }
 }
 
 pub fn History.switch_run(edit self, id: Int, is_on: Bool) {
   // That run's switch is set, and nothing else changes.
-  claim @sessions == (old @sessions).map(session => if session.id == id {
-    Session { ..session, is_switched_on: is_on }
+  claim @runs == (old @runs).map(run => if run.id == id {
+    FinishedRun { ..run, is_switched_on: is_on }
   } else {
-    session
+    run
   })
 
-  claim identical(self, History { ..old self, sessions: @sessions })
+  claim identical(self, History { ..old self, runs: @runs })
   claim every viewer_id: Int {
     owns(old self, viewer_id, id) or @runs_of(viewer_id) == old @runs_of(viewer_id)
   }
 
-  for edit session in @sessions {
-    if session.id == id { session.is_switched_on = is_on }
+  for edit run in @runs {
+    if run.id == id { run.is_switched_on = is_on }
   }
 }
 
@@ -135,33 +136,33 @@ pub fn History.remove_viewer(edit self, id: Int) {
   // Their runs go exactly when they do, and nobody else's do.
   claim @roster.has(id) == (old @roster.has(id) and old @roster.viewers.size == 1)
   claim if @roster.has(id) {
-    @sessions == old @sessions
+    @runs == old @runs
   } else {
-    @sessions == (old @sessions).filter(session => session.viewer_id != id)
+    @runs == (old @runs).filter(run => run.viewer_id != id)
   }
 
   claim every other: Int { other == id or @runs_of(other) == old @runs_of(other) }
   claim @last_id == old @last_id
 
   @roster.remove(id)
-  if not @roster.has(id) { @sessions.retain(session => session.viewer_id != id) }
+  if not @roster.has(id) { @runs.retain(run => run.viewer_id != id) }
   prove every other: Int { other == id or @runs_of(other) == old @runs_of(other) } by {
     if other != id {
-      removing_others_doesnt_show(old @sessions, session => session.viewer_id != id, other)
+      removing_others_doesnt_show(old @runs, run => run.viewer_id != id, other)
     }
   }
 }
 
 proof fn removing_others_doesnt_show(
-  sessions: [Session],
-  is_kept: fn(Session) -> Bool,
+  runs: [FinishedRun],
+  is_kept: fn(FinishedRun) -> Bool,
   viewer_id: Int,
 ) {
-  require every session in sessions { is_kept(session) or session.viewer_id != viewer_id }
-  claim sessions.filter(is_kept).filter(session => session.viewer_id == viewer_id)
-    == sessions.filter(session => session.viewer_id == viewer_id)
+  require every run in runs { is_kept(run) or run.viewer_id != viewer_id }
+  claim runs.filter(is_kept).filter(run => run.viewer_id == viewer_id)
+    == runs.filter(run => run.viewer_id == viewer_id)
 
-  if sessions.size > 0 {
-    removing_others_doesnt_show(sessions[..sessions.size - 1], is_kept, viewer_id)
+  if runs.size > 0 {
+    removing_others_doesnt_show(runs[..runs.size - 1], is_kept, viewer_id)
   }
 }
