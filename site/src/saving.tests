@@ -4,9 +4,7 @@ import ./browsing {
   add_viewer, answer_four_trials, delete_run, hold, open, open_after, open_picker, remove_viewer,
   rename_viewer,
 }
-import ./history { History }
 import ./samples { balanced_at }
-import ./saved_text { read_history }
 import ./solids { Solid }
 
 with test_tabs

@@ -1,19 +1,21 @@
-import ./archive
+import ./saving
 
 // Says that the latest change wasn't saved, until that's dismissed or another change is saved.
 pub view UnsavedNotice() {
-  var dismissed = 0
+  // Each failure gets a notice of its own, which is dismissed and announced by itself.
+  if saving.failure_count > 0 { <Notice key={saving.failure_count}/> }
+}
 
-  if archive.has_failed and archive.failure_count > @dismissed {
-    // With a new key, a screen reader announces each failure.
-    <div key={archive.failure_count}>
-      <div class="unsaved" popover="manual" on.mount={Window.show_above_modals(element)}>
-        <p role="alert">
-          <span>"Your changes couldn't be saved on this device."</span>
-          " "
-          <button on.click={@dismissed = archive.failure_count}>"Dismiss"</button>
-        </p>
-      </div>
+view Notice() {
+  var is_dismissed = false
+
+  if not @is_dismissed {
+    <div class="unsaved" popover="manual" on.mount={Window.show_above_modals(element)}>
+      <p role="alert">
+        <span>"Your changes couldn't be saved on this device."</span>
+        " "
+        <button on.click={@is_dismissed = true}>"Dismiss"</button>
+      </p>
     </div>
   }
 }
