@@ -50,14 +50,6 @@ pub fn RunUnderWay.shown_hint(self) -> Hint {
 
 pub fn RunUnderWay.all_spans(self) -> List<Span> { spans_of(@finished) + @spans }
 
-spec fn counted(run: RunUnderWay, seen: Reading?) -> Int {
-  run.finished.sum(done => counted_in(done.spans, seen)) + counted_in(run.spans, seen)
-}
-
-spec fn counted_in(spans: [Span], seen: Reading?) -> Int {
-  spans.sum(span => if span.seen == seen { Int(span.ms) } else { 0 })
-}
-
 // The answer at each millisecond so far of the trial that has this index, counting from 0.
 pub spec fn answers_in(run: RunUnderWay, index: Int) -> [Reading?] {
   if 0 <= index < run.finished.size { return each_ms(run.finished[index].spans) }
@@ -94,22 +86,14 @@ pub spec fn has_gained(earlier: RunUnderWay, later: RunUnderWay, seen: Reading?,
 pub fn RunUnderWay.record(edit self, seen: Reading?, ms: Size) {
   spec passed = min(ms, run_ms - old @elapsed())
 
-  // All the time up to the run's end is counted, toward that answer and no other.
+  // All the time up to the run's end is counted, toward that answer and no other. It stays with
+  // the trial and the hint at which it passed.
   claim @elapsed() == old @elapsed() + passed
-  claim every answer: Reading? {
-    counted(self, answer) == counted(old self, answer) + (if answer == seen { passed } else { 0 })
-  }
-
-  // It stays with the trial and the hint at which it passed.
   claim has_gained(old self, self, seen, ms)
 
   var left = min(ms, run_ms - @elapsed())
   while left > 0 {
     invariant has_gained(old self, self, seen, passed - left)
-    invariant every answer: Reading? {
-      counted(self, answer)
-        == counted(old self, answer) + (if answer == seen { passed - left } else { 0 })
-    }
 
     part = min(left, trial_ms - length(@spans))
     @record_in_trial(seen, part)
@@ -121,9 +105,6 @@ fn RunUnderWay.record_in_trial(edit self, seen: Reading?, ms: SpanLength) {
   proved require length(@spans) + ms <= trial_ms and @elapsed() + ms <= run_ms
   claim @elapsed() == old @elapsed() + ms
   claim has_gained(old self, self, seen, ms)
-  claim every answer: Reading? {
-    counted(self, answer) == counted(old self, answer) + (if answer == seen { ms } else { 0 })
-  }
 
   spans = extended(@spans, seen, ms)
   if length(spans) < trial_ms {
@@ -141,9 +122,6 @@ fn extended(spans: [Span], seen: Reading?, ms: SpanLength) -> List<Span> {
   proved require length(spans) + ms <= trial_ms
   claim length(result) == length(spans) + ms
   claim each_ms(result) == each_ms(spans) + held_for(seen, ms)
-  claim every answer: Reading? {
-    counted_in(result, answer) == counted_in(spans, answer) + (if answer == seen { ms } else { 0 })
-  }
 
   if spans.last() is some(last) and last.seen == seen {
     spans[..spans.size - 1] + [Span { seen, ms: last.ms + ms }]
