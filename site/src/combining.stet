@@ -4,7 +4,7 @@ import ./history { FinishedRun }
 import ./reading { Hint }
 import ./solids { Solid }
 import ./trial { Trial }
-import ./verdict { has_enough_answers, is_barely_swayed, is_upheld, judge }
+import ./verdict { judge, keeps_balance_rule }
 
 const most_counted = 5
 
@@ -22,26 +22,8 @@ pub fn counted_runs(solid: Solid, runs: [FinishedRun]) -> List<FinishedRun> {
 pub fn trials_of(runs: [FinishedRun]) -> List<Trial> { runs.flat_map(run => run.trials) }
 
 pub fn combined_balance(runs: [FinishedRun]) -> Hint? {
-  spec trials = runs.flat_map(run => run.trials)
-
-  // Over the runs together, amber was favored on one side of it and blue on the other.
-  claim if result is some(hint) {
-    (any trial in trials { trial.hint <= hint and is_upheld(trials, trial.hint, :amber) })
-      and (any trial in trials { trial.hint >= hint and is_upheld(trials, trial.hint, :blue) })
-  }
-
-  // A nearly flat curve gives none, and nor do too few answers. No other viewer who followed the
-  // hints is denied one.
-  claim if is_barely_swayed(trials) or not has_enough_answers(trials) { result is none }
-  claim if result is none and not is_barely_swayed(trials) and has_enough_answers(trials) {
-    every a in trials {
-      every b in trials {
-        if is_upheld(trials, a.hint, :amber) and is_upheld(trials, b.hint, :blue) {
-          b.hint < a.hint
-        }
-      }
-    }
-  }
+  // The rule for one run holds of all their trials together.
+  claim keeps_balance_rule(runs.flat_map(run => run.trials), result)
 
   judge(trials_of(runs)).balance()
 }

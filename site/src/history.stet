@@ -6,7 +6,7 @@ import ./roster { Roster, first_viewer_id }
 import ./run { trial_count }
 import ./solids { Solid }
 import ./trial { Trial }
-import ./verdict { has_enough_answers, is_barely_swayed, is_upheld, judge }
+import ./verdict { judge, keeps_balance_rule }
 
 pub type TenTrials = List<Trial> where it.size == trial_count
 
@@ -23,22 +23,7 @@ pub FinishedRun is Json
 
 pub fn FinishedRun.balance(self) -> Hint? {
   // The rule holds of what the screens are given, and not only of the verdict behind it.
-  claim if result is some(hint) {
-    (any trial in @trials {
-      trial.hint <= hint and is_upheld(@trials, trial.hint, :amber)
-    }) and (any trial in @trials { trial.hint >= hint and is_upheld(@trials, trial.hint, :blue) })
-  }
-
-  claim if is_barely_swayed(@trials) or not has_enough_answers(@trials) { result is none }
-  claim if result is none and not is_barely_swayed(@trials) and has_enough_answers(@trials) {
-    every a in @trials {
-      every b in @trials {
-        if is_upheld(@trials, a.hint, :amber) and is_upheld(@trials, b.hint, :blue) {
-          b.hint < a.hint
-        }
-      }
-    }
-  }
+  claim keeps_balance_rule(@trials, result)
 
   judge(@trials).balance()
 }

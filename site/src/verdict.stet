@@ -80,44 +80,15 @@ pub fn judge(trials: [Trial]) -> Verdict {
   claim (result is :one_sided(:amber)) == (has_amber and not has_blue)
   claim (result is :one_sided(:blue)) == (has_blue and not has_amber)
 
-  // It's never a guess beyond the evidence. Amber won on one side of it, and blue on the other.
-  claim if result is :balanced(found) {
-    (any trial in trials {
-      trial.hint <= found.center and is_favored(trials, trial.hint, :amber)
-    })
-      and (any trial in trials {
-        trial.hint >= found.center and is_favored(trials, trial.hint, :blue)
-      })
-  }
+  claim keeps_balance_rule(trials, result.balance())
 
-  // Nor does it rest on a fluke, which stronger hints toward the same reading went on to
-  // contradict. Too few answers are only blamed where this holds too.
-  claim if result is :balanced(found) | :too_few(found) {
-    (any trial in trials {
-      trial.hint <= found.center and is_upheld(trials, trial.hint, :amber)
-    })
-      and (any trial in trials {
-        trial.hint >= found.center and is_upheld(trials, trial.hint, :blue)
-      })
-  }
-
-  // Nor does it rest on a few seconds of answers.
-  claim if result is :balanced(_) { has_enough_answers(trials) }
-
-  // Nor is it given to a viewer whom the hints barely swayed.
+  // Where there's no balance, the reason that's given is the true one.
   claim (result is :flat(_)) == is_barely_swayed(trials)
-
-  // Nor is it withheld from any other viewer who followed the hints, and answered for long enough.
-  claim if result is :too_few(_) { not has_enough_answers(trials) }
-  claim if result is :backward {
-    every a in trials {
-      every b in trials {
-        if is_upheld(trials, a.hint, :amber) and is_upheld(trials, b.hint, :blue) {
-          b.hint < a.hint
-        }
-      }
-    }
+  claim if result is :too_few(found) {
+    is_between_upheld(trials, found.center) and not has_enough_answers(trials)
   }
+
+  claim if result is :backward { leaves_no_room(trials) }
 
   if hints_upholding(trials, :amber).min() is some(low)
       and hints_upholding(trials, :blue).max() is some(high)
@@ -137,8 +108,34 @@ pub fn judge(trials: [Trial]) -> Verdict {
   }
 }
 
-// What the claims mean by "favored", kept apart from the code that they check.
-pub spec fn is_favored(trials: [Trial], hint: Hint, winner: Reading) -> Bool {
+// When trials give a balance point, and where it may be. This and the spec functions below it are
+// kept apart from the code that they check.
+pub spec fn keeps_balance_rule(trials: [Trial], balance: Hint?) -> Bool {
+  is_sound = has_enough_answers(trials) and not is_barely_swayed(trials)
+  match balance {
+    // It rests on no guess or fluke, nor on a few seconds of answers or a nearly flat curve.
+    some(hint) => is_sound and is_between_upheld(trials, hint)
+    // Nor is it withheld from any other viewer who followed the hints.
+    none => not is_sound or leaves_no_room(trials)
+  }
+}
+
+// Whether amber was upheld on one side of this hint, and blue on the other.
+spec fn is_between_upheld(trials: [Trial], hint: Hint) -> Bool {
+  (any trial in trials { trial.hint <= hint and is_upheld(trials, trial.hint, :amber) })
+    and (any trial in trials { trial.hint >= hint and is_upheld(trials, trial.hint, :blue) })
+}
+
+// Whether blue was never upheld at or beyond a setting at which amber was.
+spec fn leaves_no_room(trials: [Trial]) -> Bool {
+  every a in trials {
+    every b in trials {
+      if is_upheld(trials, a.hint, :amber) and is_upheld(trials, b.hint, :blue) { b.hint < a.hint }
+    }
+  }
+}
+
+spec fn is_favored(trials: [Trial], hint: Hint, winner: Reading) -> Bool {
   loser = if winner == :blue { Reading.amber } else { Reading.blue }
   at_setting = trials.filter(trial => trial.hint == hint)
   ms_toward(at_setting, winner) >= 1000
@@ -147,19 +144,19 @@ pub spec fn is_favored(trials: [Trial], hint: Hint, winner: Reading) -> Bool {
 
 // Whether a reading was favored at a setting, and is still ahead once all the settings that are
 // further toward it are counted in.
-pub spec fn is_upheld(trials: [Trial], hint: Hint, winner: Reading) -> Bool {
+spec fn is_upheld(trials: [Trial], hint: Hint, winner: Reading) -> Bool {
   loser = if winner == :blue { Reading.amber } else { Reading.blue }
   onward =
     trials.filter(trial => if winner == :blue { trial.hint >= hint } else { trial.hint <= hint })
   is_favored(trials, hint, winner) and ms_toward(onward, winner) > ms_toward(onward, loser)
 }
 
-pub spec fn has_enough_answers(trials: [Trial]) -> Bool {
+spec fn has_enough_answers(trials: [Trial]) -> Bool {
   ms_toward(trials, :amber) + ms_toward(trials, :blue) >= 30_000
 }
 
 // Whether the upheld settings leave room for a balance, but the likeliest curve is nearly flat.
-pub spec fn is_barely_swayed(trials: [Trial]) -> Bool {
+spec fn is_barely_swayed(trials: [Trial]) -> Bool {
   amber = trials.filter(trial => is_upheld(trials, trial.hint, :amber)).map(trial => trial.hint)
   blue = trials.filter(trial => is_upheld(trials, trial.hint, :blue)).map(trial => trial.hint)
   amber.min() is some(low)
