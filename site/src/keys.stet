@@ -14,16 +14,16 @@ table reading_for(key: Str) -> Reading? {
 }
 
 // A button for each reading. `on.answer` is sent whenever a key goes down or up, and then
-// `on.press` if it went down. `on.away` is sent when the page can no longer tell what's held.
-// `is_timed` says that a clock is running on the answers, and `is_interrupted` that no key
-// counts as held, as when a pop-up is about to take the keyboard and the pointer.
+// `on.press` if it went down. `on.pause` is sent for Escape, and when the page can no longer tell
+// what's held. `is_timed` says that a clock is running on the answers, and `is_interrupted` that no
+// key counts as held, as when a pop-up is about to take the keyboard and the pointer.
 pub view Keys(
   is_timed: Bool = false,
   is_interrupted: Bool = false,
   picture: view(Reading) = view(_) {},
   on.answer: Reading?,
   on.press,
-  on.away,
+  on.pause,
 ) {
   var held = Map<Control, Reading>()
 
@@ -41,10 +41,13 @@ pub view Keys(
   fn release_all() {
     @held = Map()
     on.answer(none)
-    on.away()
+    on.pause()
   }
 
   fn press(event: KeyboardEvent) {
+    // The page still hears the keys after Escape, so those that are down stay held.
+    if event.key == "Escape" { on.pause() }
+
     // A Mac doesn't report keys that are let go while Command is down.
     if event.meta_key { return release_all() }
     if event.ctrl_key or event.alt_key { return }

@@ -21,21 +21,21 @@ fn now() -> Size { Clock.monotonic_micros() / 1000 }
 view Measure(solid: Solid) at "/measure/{solid}" in Layout {
   // The run stays with this viewer, whoever another tab chooses.
   var viewer = archive.roster.chosen()
-  var is_lost = false
+  var is_discarded = false
 
   <title>"Measuring the {solid.name}"</title>
-  if @is_lost {
+  if @is_discarded {
     <div class="empty" role="alert">
       <h1>"This run wasn’t kept"</h1>
       <p>"It belonged to {@viewer.name}, who has been removed."</p>
       <a class="button primary" href="/?solid={solid.name}">"Measure again"</a>
     </div>
   } else {
-    <Measurement key={@viewer.id} solid={solid} viewer={@viewer} on.lost={@is_lost = true}/>
+    <Measurement key={@viewer.id} solid={solid} viewer={@viewer} on.discard={@is_discarded = true}/>
   }
 }
 
-view Measurement(solid: Solid, viewer: Viewer, on.lost) {
+view Measurement(solid: Solid, viewer: Viewer, on.discard) {
   var watch = Stopwatch()
   live spans = @watch.run.all_spans()
   live is_over = @watch.run.is_over()
@@ -46,7 +46,6 @@ view Measurement(solid: Solid, viewer: Viewer, on.lost) {
   task keep_time {
     run while @is_counting
 
-    window.on_keydown(event => if event.key == "Escape" { @watch.pause(now()) })
     loop {
       _ = await Window.next_frame()
       @watch.tick(now())
@@ -71,7 +70,7 @@ view Measurement(solid: Solid, viewer: Viewer, on.lost) {
     if added is some(id) and not @is_removed {
       router.replace("/results?id={id}")
     } else {
-      await on.lost()
+      await on.discard()
     }
   }
 
@@ -82,7 +81,7 @@ view Measurement(solid: Solid, viewer: Viewer, on.lost) {
       } else if @is_removed {
         <h1>"This run won’t be kept"</h1>
         <p class="muted">"Its viewer has been removed."</p>
-      } else if @watch.is_blank {
+      } else if @watch.is_picture_lost {
         <h1>"Paused"</h1>
         <p class="muted">"The browser has lost the picture. It should be back in a moment."</p>
       } else if @is_counting {
@@ -100,15 +99,15 @@ view Measurement(solid: Solid, viewer: Viewer, on.lost) {
         solid={solid}
         hint={@watch.run.shown_hint()}
         aria-label="A wire {solid.name}"
-        on.blank={@watch.set_blank(value, now())}
+        on.picture_lost={@watch.set_picture_lost(value, now())}
       />
     </div>
     <Keys
       is_timed={@is_counting}
-      is_interrupted={@leaving.is_held or @watch.is_blank}
+      is_interrupted={@leaving.is_held or @watch.is_picture_lost}
       on.answer={@watch.answer(value, now())}
       on.press={@watch.start(now())}
-      on.away={@watch.pause(now())}
+      on.pause={@watch.pause(now())}
     />
     <div class="progress">
       <Ribbon spans={@spans} whole_ms={run_ms}/>

@@ -8,8 +8,8 @@ import ./solids { Solid }
 
 // A solid on a square canvas, which is painted again whenever one of these changes. With
 // `opaque`, its faces are filled in as that reading has them. With `has_gaps`, the farther wire is
-// broken wherever two cross. `on.blank` says when the browser loses the picture, as when its
-// graphics restart, and when it's back.
+// broken wherever two cross. `on.picture_lost` is sent true when the browser loses the picture, as
+// when its graphics restart, and false when it's back.
 pub view Picture(
   solid: Solid,
   hint: Hint = 0,
@@ -17,7 +17,7 @@ pub view Picture(
   opaque: Reading? = none,
   has_gaps: Bool = false,
   pixels: Int = 1100,
-  on.blank: Bool,
+  on.picture_lost: Bool,
   ...canvas,
 ) {
   var pen: CanvasRenderingContext2D? = none
@@ -25,10 +25,10 @@ pub view Picture(
 
   fn connect(canvas: HTMLCanvasElement) {
     @pen = canvas.get_context("2d")
-    canvas.on_contextlost(_ => on.blank(true))
+    canvas.on_contextlost(_ => on.picture_lost(true))
     canvas.on_contextrestored(_ => {
       @restorations += 1
-      on.blank(false)
+      on.picture_lost(false)
     })
   }
 

@@ -10,17 +10,16 @@ pub type Stopwatch {
   pub readonly seen: Reading?,
   // The run holds all the time up to this moment. It's none while the run's clock is stopped.
   pub readonly counted_until: Size?,
-  // Whether the browser has lost the picture.
-  pub readonly is_blank: Bool,
+  pub readonly is_picture_lost: Bool,
 }
   // The clock never runs while there's nothing to see.
-  claim not @is_blank or @counted_until is none
+  claim not @is_picture_lost or @counted_until is none
 
 pub fn Stopwatch.new() -> Stopwatch {
   claim result.run.elapsed() == 0 and result.seen is none and result.counted_until is none
-  claim not result.is_blank
+  claim not result.is_picture_lost
 
-  Stopwatch { run: RunUnderWay(), seen: none, counted_until: none, is_blank: false }
+  Stopwatch { run: RunUnderWay(), seen: none, counted_until: none, is_picture_lost: false }
 }
 
 pub fn Stopwatch.is_running(self) -> Bool { @counted_until is not none }
@@ -41,7 +40,8 @@ spec fn has_caught_up(earlier: Stopwatch, later: Stopwatch, now: Int) -> Bool {
 }
 
 pub fn Stopwatch.tick(edit self, now: Size) {
-  claim has_caught_up(old self, self, now) and @seen == old @seen and @is_blank == old @is_blank
+  claim has_caught_up(old self, self, now)
+  claim @seen == old @seen and @is_picture_lost == old @is_picture_lost
 
   // Each tick takes up exactly where the last one left off.
   claim if old @counted_until is some(last) and 0 <= now - last <= longest_gap {
@@ -61,7 +61,8 @@ pub fn Stopwatch.tick(edit self, now: Size) {
 
 pub fn Stopwatch.answer(edit self, seen: Reading?, now: Size) {
   // The time before the change goes to the old answer.
-  claim has_caught_up(old self, self, now) and @seen == seen and @is_blank == old @is_blank
+  claim has_caught_up(old self, self, now)
+  claim @seen == seen and @is_picture_lost == old @is_picture_lost
 
   // An answer neither ends a pause nor stops a clock that's keeping time.
   claim if uncounted(old self, now) is none {
@@ -78,26 +79,28 @@ pub fn Stopwatch.answer(edit self, seen: Reading?, now: Size) {
 // gives one too, and doesn't mean that the viewer is ready.
 pub fn Stopwatch.start(edit self, now: Size) {
   // A pause counts toward nothing, and a clock that was already running loses no time.
-  claim has_caught_up(old self, self, now) and @seen == old @seen and @is_blank == old @is_blank
-  claim if old @is_blank { identical(self, old self) } else { @counted_until == now }
+  claim has_caught_up(old self, self, now)
+  claim @seen == old @seen and @is_picture_lost == old @is_picture_lost
+  claim if old @is_picture_lost { identical(self, old self) } else { @counted_until == now }
 
   @tick(now)
-  if not @is_blank { @counted_until = now }
+  if not @is_picture_lost { @counted_until = now }
 }
 
 pub fn Stopwatch.pause(edit self, now: Size) {
-  claim has_caught_up(old self, self, now) and @seen == old @seen and @is_blank == old @is_blank
+  claim has_caught_up(old self, self, now)
+  claim @seen == old @seen and @is_picture_lost == old @is_picture_lost
   claim @counted_until is none
 
   @tick(now)
   @counted_until = none
 }
 
-pub fn Stopwatch.set_blank(edit self, is_blank: Bool, now: Size) {
+pub fn Stopwatch.set_picture_lost(edit self, is_lost: Bool, now: Size) {
   // The time until the picture was lost still counts, and its return doesn't start the clock.
   claim has_caught_up(old self, self, now) and @seen == old @seen
-  claim @is_blank == is_blank and @counted_until is none
+  claim @is_picture_lost == is_lost and @counted_until is none
 
   @pause(now)
-  @is_blank = is_blank
+  @is_picture_lost = is_lost
 }

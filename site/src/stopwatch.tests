@@ -49,7 +49,7 @@ test "a clock that goes backward pauses the run, and counts nothing twice" {
   expect spans(watch) == ["blue 100"] and not watch.is_running()
 }
 
-type Call = tick | answer(Reading?) | start | pause | set_blank(Bool)
+type Call = tick | answer(Reading?) | start | pause | set_picture_lost(Bool)
 type Gap = Int where 0 <= it <= 3001
 
 // Makes each call after its gap, and compares the run with a diary of every millisecond.
@@ -67,12 +67,15 @@ fn expect_to_match_diary(calls: [(Gap, Call)]) -> Stopwatch {
       :answer(seen) => watch.answer(seen, now)
       :start => watch.start(now)
       :pause => watch.pause(now)
-      :set_blank(is_blank) => watch.set_blank(is_blank, now)
+      :set_picture_lost(is_lost) => watch.set_picture_lost(is_lost, now)
     }
 
     if call is :answer(seen) { held = seen }
-    if call is :set_blank(is_blank) { has_picture = not is_blank }
-    if call is :start | :pause | :set_blank(_) { is_looking = call is :start and has_picture }
+    if call is :set_picture_lost(is_lost) { has_picture = not is_lost }
+    if call is :start | :pause | :set_picture_lost(_) {
+      is_looking = call is :start and has_picture
+    }
+
     expect watch.is_running() == is_looking
   }
 
