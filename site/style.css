@@ -6,7 +6,8 @@
 :root {
   --font-size: 16px;
   --font-heading: "Iowan Old Style", "Palatino Linotype", Palatino, Georgia, "Liberation Serif", serif;
-  --background: light-dark(white, #0b0e14);
+  --dark-background: #0b0e14;
+  --background: light-dark(white, var(--dark-background));
   --card: light-dark(white, #131821);
   --popover: light-dark(white, #131821);
   --radius: 0.75rem;
@@ -63,7 +64,7 @@ canvas { display: block; width: 100%; height: auto; }
   .ribbon, .swatch::before, b.amber, b.blue, canvas { forced-color-adjust: none; }
 
   /* On white, a brighter wire would look fainter. */
-  canvas { background: #0b0e14; }
+  canvas { background: var(--dark-background); }
 
   .chart .balance { stroke-width: 2; }
   [aria-current], [aria-pressed="true"] { box-shadow: 0 0 0 3px Highlight; }

@@ -1,8 +1,8 @@
 // How much of the time the blue face was nearer at each setting, and the curve that fits that.
+import ./chart { Level }
 import ./curve { Curve }
 import ./reading { Hint, full_strength }
 import ./run { trial_count }
-import ./timeline { Level }
 import ./trial { Tally, Trial, trial_ms }
 import ./verdict { Verdict, tally_at }
 
@@ -10,13 +10,13 @@ import ./verdict { Verdict, tally_at }
 fn across(hint: Hint) -> F64 { 50.0 + 50.0 * F64(hint) / F64(full_strength) }
 fn down(blue_share: F64) -> F64 { 100.0 - 100.0 * blue_share }
 
-pub view CurveChart(trials: [Trial], outcome: Verdict) {
+pub view CurveChart(trials: [Trial], verdict: Verdict) {
   <div class="plot" role="img" aria-label="How often blue was nearer at each hint">
     <div class="shares"><span>"All blue"</span><span>"Even"</span><span>"All amber"</span></div>
     <svg class="chart" height="330">
       for share in [0.0, 0.5, 1.0] key "{share}" { <Level kind="axis" down={down(share)}/> }
       <line class="axis" x1="50%" x2="50%" y1="0" y2="100%"/>
-      if outcome is :balanced(found) { <Fit found={found}/> }
+      if verdict is :balanced(found) { <Fit found={found}/> }
       for hint in Set.of(trials.map(trial => trial.hint)) {
         <Setting hint={hint} times={tally_at(trials, hint)} run_count={trials.size / trial_count}/>
       }

@@ -38,11 +38,11 @@ view Results(id: Int? = none) at "/results" in Layout {
 }
 
 view Report(run: FinishedRun) {
-  live outcome = judge(run.trials)
+  live verdict = judge(run.trials)
   live counted = counted_runs(run.solid, archive.chosen_runs)
 
   <article>
-    <Summary solid={run.solid} outcome={@outcome}/>
+    <Summary solid={run.solid} verdict={@verdict}/>
     if @counted.size >= 2 {
       <Together solid={run.solid} runs={@counted} current={run.id}/>
     }
@@ -51,11 +51,11 @@ view Report(run: FinishedRun) {
       <h2>"Your timeline of flips"</h2>
       <p class="muted">
         "The strip is what you saw, with a dot at each flip. Under it is the hint that each trial had, in the color of the face that it brought forward."
-        if @outcome is :balanced(_) { " The dashed line is your balance point." }
+        if @verdict is :balanced(_) { " The dashed line is your balance point." }
       </p>
-      <Timeline trials={run.trials} balance={@outcome.balance()}/>
+      <Timeline trials={run.trials} balance={@verdict.balance()}/>
     </section>
-    <Evidence trials={run.trials} outcome={@outcome}/>
+    <Evidence trials={run.trials} verdict={@verdict}/>
     <section>
       <h2>"All your runs"</h2>
       <PastRuns current={run.id}/>
@@ -63,16 +63,16 @@ view Report(run: FinishedRun) {
   </article>
 }
 
-view Summary(solid: Solid, outcome: Verdict) {
-  live hint = outcome.balance() else 0
+view Summary(solid: Solid, verdict: Verdict) {
+  live hint = verdict.balance() else 0
 
   <div class="summary">
     <div class="words">
-      <h1>{wording.headline(outcome)}</h1>
-      <p class="lead">{wording.explanation(outcome, solid)}</p>
-      <p class="muted">{wording.advice(outcome)}</p>
+      <h1>{wording.headline(verdict)}</h1>
+      <p class="lead">{wording.explanation(verdict, solid)}</p>
+      <p class="muted">{wording.advice(verdict)}</p>
       <div class="row">
-        if outcome is :balanced(_) {
+        if verdict is :balanced(_) {
           <a class="button primary" href="/gallery">"See your gallery"</a>
         }
         <a class="button" href="/?solid={solid.name}">"Measure again"</a>
@@ -96,15 +96,15 @@ view Totals(trials: [Trial]) {
   </dl>
 }
 
-view Evidence(trials: [Trial], outcome: Verdict) {
+view Evidence(trials: [Trial], verdict: Verdict) {
   <div class="columns">
     <section>
       <h2>"How the hints swayed you"</h2>
       <p class="muted">
         "Each dot is one setting of the hint."
-        if outcome is :balanced(_) { " The curve is even at your balance." }
+        if verdict is :balanced(_) { " The curve is even at your balance." }
       </p>
-      <CurveChart trials={trials} outcome={outcome}/>
+      <CurveChart trials={trials} verdict={verdict}/>
     </section>
     <section>
       <h2>"Every millisecond"</h2>

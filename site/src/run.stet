@@ -51,13 +51,13 @@ pub fn RunUnderWay.shown_hint(self) -> Hint {
 pub fn RunUnderWay.all_spans(self) -> List<Span> { spans_of(@finished) + @spans }
 
 // The answer at each millisecond so far of the trial that has this index, counting from 0.
-pub spec fn answers_in(run: RunUnderWay, index: Int) -> [Reading?] {
+spec fn answers_in(run: RunUnderWay, index: Int) -> [Reading?] {
   if 0 <= index < run.finished.size { return each_ms(run.finished[index].spans) }
   if index == run.finished.size { each_ms(run.spans) } else { [] }
 }
 
 // The hint of each trial that has begun.
-pub spec fn hint_of(run: RunUnderWay, index: Int) -> Hint? {
+spec fn hint_of(run: RunUnderWay, index: Int) -> Hint? {
   if 0 <= index < run.finished.size { return run.finished[index].hint }
   if index == run.finished.size { run.hint } else { none }
 }

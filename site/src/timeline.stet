@@ -1,4 +1,5 @@
 // A run from left to right, with what the viewer saw above the hints that they were shown.
+import ./chart { Level }
 import ./reading { Hint, hinted_reading }
 import ./ribbon { Ribbon }
 import ./run { run_ms }
@@ -75,9 +76,4 @@ view Hints(trials: [Trial], balance: Hint?) {
       </text>
     }
   </svg>
-}
-
-// A line right across a chart.
-pub view Level(kind: Literal, down: F64) {
-  <line class={kind} x1="0" x2="100%" y1="{down}%" y2="{down}%"/>
 }

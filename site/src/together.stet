@@ -9,7 +9,7 @@ import ./wording
 // `current` is the id of the run whose report is open.
 pub view Together(solid: Solid, runs: [FinishedRun], current: Int) {
   live trials = trials_of(runs)
-  live outcome = judge(@trials)
+  live verdict = judge(@trials)
   live own_balances = runs.map(run => run.balance())
 
   <section class="together columns">
@@ -19,14 +19,14 @@ pub view Together(solid: Solid, runs: [FinishedRun], current: Int) {
         "This is what your gallery uses."
         if not runs.any(run => run.id == current) { " The run above isn’t one of them." }
       </p>
-      <h3>{wording.headline(@outcome)}</h3>
-      <p>{wording.explanation(@outcome, solid)}</p>
+      <h3>{wording.headline(@verdict)}</h3>
+      <p>{wording.explanation(@verdict, solid)}</p>
       if wording.spread(@own_balances) is some(sentence) { <p>{sentence}</p> }
       if wording.found_none(@own_balances) is some(sentence) { <p>{sentence}</p> }
-      if @outcome is not :balanced(_) {
+      if @verdict is not :balanced(_) {
         <p class="muted">"Switch off any spoiled run in the list below, or measure again."</p>
       }
     </div>
-    <CurveChart trials={@trials} outcome={@outcome}/>
+    <CurveChart trials={@trials} verdict={@verdict}/>
   </section>
 }

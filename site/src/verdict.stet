@@ -4,7 +4,7 @@ import ./reading { Hint, Reading }
 import ./trial { Tally, Trial, ms_toward, tally }
 
 // A stray tap on a key doesn't make a favorite.
-pub const least_favor_ms = 1000
+const least_favor_ms = 1000
 
 // A balance needs this much of amber and blue together.
 pub const least_answered_ms = 30_000
