@@ -4,7 +4,6 @@
 // change what they save. So a draft stands in for it until a save succeeds.
 import storage
 import ./history { History }
-import ./roster { NameProblem }
 import ./saved_text { read_history }
 
 const slot_name = "history"
@@ -42,7 +41,7 @@ fn history_in(text: Text?) -> History { read_history(text else "") else History 
 
 // Makes a change and returns its result, whether or not it could be saved. A change that's refused,
 // as for a name that's taken, alters nothing and isn't a failed save.
-pub fn save<R: Owned>(change: pure fn(edit History) -> R fails NameProblem) -> R {
+pub fn save<R: Owned, E>(change: pure fn(edit History) -> R fails E) -> R {
   if @draft is none {
     result = @slot.change(change)
     if not @slot.has_failed { return result }
@@ -55,31 +54,28 @@ pub fn save<R: Owned>(change: pure fn(edit History) -> R fails NameProblem) -> R
 }
 
 // There may be room by now, for the change and for those that came before it.
-fn save_with_unsaved<R: Owned>(
-  newest: Draft,
-  change: pure fn(edit History) -> R fails NameProblem,
-) -> R? {
+fn save_with_unsaved<R: Owned, E>(newest: Draft, change: pure fn(edit History) -> R fails E) -> R? {
   var history = copy newest.history
   result = change(edit history)
   if replace_saved(history) { some(result) } else { none }
 }
 
-// There may be room for the change alone. That won't do if it depends on an unsaved one, as when
-// it's to an unsaved run, or takes a name that an unsaved change had freed.
-fn save_without_unsaved<R: Owned>(
+// There may be room for the change alone, unless it depends on an unsaved one.
+fn save_without_unsaved<R: Owned, E>(
   newest: Draft,
-  change: pure fn(edit History) -> R fails NameProblem,
+  change: pure fn(edit History) -> R fails E,
 ) -> R? {
   saved = history_in(newest.saved_text)
   var history = copy saved
-  result = change(edit history) catch NameProblem(_) { return none }
+
+  // A name that only an unsaved change had freed is refused here, with NameProblem.taken.
+  result = change(edit history) catch _refusal { return none }
+
+  // A change to an unsaved run or viewer does nothing here.
   if history != saved and replace_saved(history) { some(result) } else { none }
 }
 
-fn keep_unsaved<R: Owned>(
-  take newest: Draft,
-  change: pure fn(edit History) -> R fails NameProblem,
-) -> R {
+fn keep_unsaved<R: Owned, E>(take newest: Draft, change: pure fn(edit History) -> R fails E) -> R {
   // Other tabs don't know which ids this one has used, and will give out the next ones.
   newest.history.skip_ids(1 + Random.below(1_000_000))
   result = change(edit newest.history)

@@ -13,7 +13,8 @@ fn is_warned(tab: BrowserTab) -> Bool {
   tab.screen().contains("Your changes couldn't be saved on this device.")
 }
 
-// This goes by links, since loading the page again would start its storage afresh.
+// This goes by links, since loading the page again would start its storage afresh. Some tests make
+// two runs, so it has even fewer frames than usual.
 fn measure_by_links(tab: BrowserTab, solid: Solid) {
   tab.set_frame_rate(2)
   tab.click("Measure")
